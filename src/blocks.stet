@@ -63,7 +63,9 @@ pub spec fn holds(block: Block, record: Record) -> Bool {
 // Returns none unless the checksum passes.
 pub fn decode(block: Block) -> Record? {
   claim if result is some(record) { holds(block, record) }
-  claim every record: Record { if holds(block, record) { result == record } }
+  claim every record: Record {
+    if holds(block, record) { result == record }
+  }
 
   stated_count = block.load_le64(count_at)
   if not (1 <= stated_count <= schema.max_parameters) { return none }

@@ -1,0 +1,167 @@
+// Weighs the three copies of a group, and chooses its values.
+import ./blocks { Block, Record }
+import ./schema { Group, Value }
+
+// The copies are numbered in the order that an update writes them.
+pub type CopyId = Int where 0 <= it < 3
+
+// What each file has in a group's slot, or none if that couldn't be read.
+pub type Readings = [Block?; 3]
+
+pub type Condition =
+  | unreadable
+  | blank
+  | damaged       // The checksum fails.
+  | other_layout  // It was stored for another group, or another list of parameters.
+  | out_of_range(Record)
+  | good(Record)
+
+pub type Copies = [Condition; 3]
+
+// Why a record was chosen.
+pub type Basis =
+  | unanimous
+  | majority  // Two good copies agree, and outvote the third.
+  | newest    // No two good copies agree, and this one has the highest generation.
+  | tie       // Likewise, but a later copy has other values with the same generation.
+  | rebuilt   // It came from a bitwise vote, and is newer than any good copy.
+
+pub type Choice = stored(Record, Basis) | defaults
+
+pub data Decision { copies: Copies, choice: Choice }
+
+// The block holds this record under a checksum that passes, and the record suits the group.
+spec fn is_good(group: Group, block: Block, record: Record) -> Bool {
+  blocks.holds(block, record)
+    and record.layout == blocks.layout_of(group)
+    and group.allows(record.values)
+}
+
+fn assess(group: Group, reading: Block?) -> Condition {
+  claim if result is :good(record) { reading is some(block) and is_good(group, block, record) }
+  claim every record: Record {
+    if reading is some(block) and is_good(group, block, record) { result == :good(record) }
+  }
+
+  block = reading else return :unreadable
+  record = blocks.decode(block) else return if block == blocks.blank() { :blank } else { :damaged }
+  if record.layout != blocks.layout_of(group) { return :other_layout }
+  if group.allows(record.values) { :good(record) } else { :out_of_range(record) }
+}
+
+// Returns the outcome of a bitwise vote, if it passes every test that a copy has to pass.
+fn rebuild(group: Group, readings: Readings) -> Record? {
+  [some(a), some(b), some(c)] = readings else return none
+  :good(record) = assess(group, blocks.vote(a, b, c)) else return none
+  record
+}
+
+fn weigh(copies: Copies, voted: Record?) -> Choice {
+  [a, b, c] = copies
+  if a is :good(record) and a == b and a == c { return :stored(record, :unanimous) }
+  if a is :good(record) and (a == b or a == c) { return :stored(record, :majority) }
+  if b is :good(record) and b == c { return :stored(record, :majority) }
+
+  var best = Choice.defaults
+  for condition in copies {
+    :good(record) = condition else continue
+    if best.is_older_than(record) {
+      best = :stored(record, :newest)
+    } else if best is :stored(leader, _) and leader.generation == record.generation {
+      best = :stored(leader, :tie)
+    }
+  }
+
+  if voted is some(record) and best.is_older_than(record) {
+    :stored(record, :rebuilt)
+  } else {
+    best
+  }
+}
+
+fn Choice.is_older_than(self, other: Record) -> Bool {
+  match self {
+    :stored(record, _) => record.generation < other.generation
+    :defaults => true
+  }
+}
+
+pub fn decide(group: Group, readings: Readings) -> Decision {
+  // Stored values all come from one block, whose checksum passes, and are in range. That block is
+  // the bitwise vote if the group is called rebuilt, and otherwise one of the copies.
+  claim if result.choice is :stored(record, basis) {
+    if basis is :rebuilt {
+      readings is [some(a), some(b), some(c)] and is_good(group, blocks.vote(a, b, c), record)
+    } else {
+      any reading in readings { reading is some(block) and is_good(group, block, record) }
+    }
+  }
+
+  // The defaults are only used if there's no good copy, and the vote doesn't give one.
+  claim every record: Record {
+    if result.choice is :defaults {
+      (every reading in readings {
+        not (reading is some(block) and is_good(group, block, record))
+      })
+        and not (readings is [some(a), some(b), some(c)]
+          and is_good(group, blocks.vote(a, b, c), record))
+    }
+  }
+
+  // A good copy only loses to a newer or equally new record, or to two copies that agree.
+  claim every condition in result.copies {
+    if condition is :good(loser) {
+      result.choice is :stored(winner, _)
+        and (winner.generation >= loser.generation or result.copies.count_of(:good(winner)) == 2)
+    }
+  }
+
+  copies = [assess(group, readings[0]), assess(group, readings[1]), assess(group, readings[2])]
+  Decision { copies, choice: weigh(copies, rebuild(group, readings)) }
+}
+
+pub fn Choice.values(self, group: Group) -> List<Value> {
+  match self {
+    :stored(record, _) => record.values
+    :defaults => group.defaults()
+  }
+}
+
+// Whatever the files hold, no value that's used is out of its range.
+pub proof fn stays_in_range(group: Group, readings: Readings) {
+  claim decide(group, readings).choice.values(group).size == group.parameters.size
+  claim every i, value in decide(group, readings).choice.values(group) {
+    group.parameters[i].min <= value <= group.parameters[i].max
+  }
+}
+
+// Whatever happens to one copy, the other two decide.
+pub proof fn masks_one_copy(group: Group, readings: Readings, record: Record, lost: CopyId) {
+  require every id in 0..3 {
+    id == lost or (readings[id] is some(block) and is_good(group, block, record))
+  }
+
+  claim decide(group, readings).choice is :stored(chosen, _) and chosen == record
+}
+
+// An update that's cut off while it writes one copy leaves the old record or the new one, and the
+// new one once two copies have it. This supposes that a torn block, or a vote that includes it,
+// doesn't pass the checksum by chance with some third record.
+pub proof fn survives_a_cut(
+  group: Group,
+  readings: Readings,
+  before: Record,
+  after: Record,
+  torn: CopyId,
+) {
+  require every id in 0..torn { readings[id] is some(block) and is_good(group, block, after) }
+  require every id in torn + 1..3 {
+    readings[id] is some(block) and is_good(group, block, before)
+  }
+
+  require if assess(group, readings[torn]) is :good(record) { record == before or record == after }
+  require if rebuild(group, readings) is some(record) { record == before or record == after }
+
+  claim decide(group, readings).choice is :stored(chosen, _)
+    and (chosen == after or (chosen == before and torn < 2))
+}
