@@ -2,7 +2,10 @@
 import cli
 import io
 import json
+import ./disk { Store }
+import ./report { Status }
 import ./schema
+import ./voting { Decision }
 
 // Keeps three copies of every parameter, and votes among them.
 data Options {
@@ -11,22 +14,40 @@ data Options {
 }
 
 type Command =
-  | check  // print the values, and change nothing
+  | check  // print the values and what's wrong with the copies, and change nothing
 
 Options is cli.Cli { folder as "FOLDER", command as "COMMAND" }
 
-fn check(path: Path) {
-  folder = io.Folder.open_to_read(path)
-  for group in schema.parse(folder.read("schema.json")) {
-    for parameter in group.parameters {
-      Console.print("{group.name}.{parameter.name} = {schema.value_text(parameter.default)}")
-    }
+// Decides each group, in the schema's order, and reports any that isn't in perfect health.
+fn survey(edit store: Store) -> List<Decision> {
+  var decisions = List<Decision>()
+  for group in copy store.groups {
+    decision = voting.decide(group, store.read(group.slot))
+    if report.finding(group, decision) is some(line) { io.print_error(line) }
+    decisions.push(decision)
   }
+
+  decisions
+}
+
+// The values are printed after the lock is released, so that a slow reader holds nobody up.
+data Outcome { values: Text = "", status: Status }
+
+fn outcome_of(store: Store, decisions: [Decision], is_repaired: Bool) -> Outcome {
+  var values = ""
+  for i, group in store.groups { values.add(report.values(group, decisions[i].choice)) }
+  Outcome { values, status: report.status(decisions, not store.problems.is_empty(), is_repaired) }
+}
+
+fn check(path: Path) -> Outcome {
+  var store = disk.open_to_read(path)
+  decisions = survey(edit store)
+  outcome_of(store, decisions, is_repaired: false)
 }
 
 fn main() -> u8 {
   options = cli.read<Options>("params") catch e { return cli.report(e) }
-  check(options.folder.path()) catch e {
+  outcome = check(options.folder.path()) catch e {
     return match e {
       io.Error(reason) => io.report(2, "params: {reason}")
       json.Error(reason) => io.report(2, "params: schema.json: {reason}")
@@ -34,5 +55,6 @@ fn main() -> u8 {
     }
   }
 
-  0
+  io.write_stdout(outcome.values) catch e { return io.report(5, "params: output was lost: {e}") }
+  outcome.status.exit_code
 }

@@ -1,15 +1,112 @@
 // These tests run the real main on a simulated machine.
-import server/scenarios { CommandResult, run_command, write_file }
+import server/scenarios {
+  CommandResult, main_host, read_file_bytes, remove_file, run_command, write_file,
+}
+import ./blocks { Block, Record, block_size }
+import ./samples { flipped }
+import ./schema { Value }
+import ./voting { CopyId }
 
-const example_schema: [u8] = embed "../example/schema.json"
+const schema_json: Str = `
+  {"groups": [
+    {"name": "gains", "slot": 0, "parameters": [
+      {"name": "kp", "default": 1, "min": 0, "max": 100},
+      {"name": "ki", "default": 2, "min": -100, "max": 100}]},
+    {"name": "radar", "slot": 1, "parameters": [
+      {"name": "bias", "default": 0, "min": -10, "max": 10}]}]}
+  `
 
-fn with_empty_store(scene: fn()) {
-  scenarios.run(main, autostart: false, files: [("store/schema.json", example_schema)], scene)
+fn gains(generation: u64, kp: Value) -> Block { samples.stored(generation, kp) }
+
+fn radar(generation: u64, bias: Value) -> Block {
+  group = (schema.parse(schema_json) catch _ { panic("the schema is valid") })[1]
+  blocks.encode(Record { layout: blocks.layout_of(group), generation, values: [bias] })
 }
 
-test "check prints the defaults" with scenarios {
+// Flips a bit of a block's first value.
+fn hit(take block: Block, bit: Int) -> Block { flipped(block, 256 + bit) }
+
+fn path_of(id: CopyId) -> Text { "store/{voting.letter(id)}.params" }
+
+fn put(id: CopyId, gains_block: Block, radar_block: Block) {
+  write_file(path_of(id), gains_block + radar_block)
+}
+
+fn files() -> [List<u8>?; 3] {
+  [read_file_bytes(path_of(0)), read_file_bytes(path_of(1)), read_file_bytes(path_of(2))]
+}
+
+fn with_empty_store(scene: fn()) {
+  scenarios.run(main, autostart: false, files: [("store/schema.json", schema_json.bytes)], scene)
+}
+
+// Starts with three good copies of `stored_values`.
+fn with_store(scene: fn()) {
   with_empty_store(() => {
-    expect run_command("store check").stdout.starts_with("descent.kp = 0.8\n")
+    for id in 0..3 { put(id, gains(5, 50), radar(1, 0.5)) }
+    scene()
+  })
+}
+
+const stored_values: Str = "gains.kp = 50\ngains.ki = -50\nradar.bias = 0.5\n"
+
+test "check has nothing to report about a healthy store" with scenarios {
+  with_store(() => {
+    expect run_command("store check") == CommandResult { stdout: stored_values }
+  })
+}
+
+test "check reports outvoted and rebuilt groups, and changes nothing" with scenarios {
+  with_store(() => {
+    put(0, gains(5, 50), hit(radar(1, 0.5), 0))
+    put(1, gains(5, 51), hit(radar(1, 0.5), 1))
+    put(2, gains(5, 50), hit(radar(1, 0.5), 2))
+    before = files()
+    expect run_command("store check") == CommandResult {
+      exit_code: 1,
+      stdout: stored_values,
+      stderr: """
+        gains: one copy outvoted, using generation 5 (a: good, b: other values, c: good)
+        radar: rebuilt by bitwise vote, using generation 1 (a: bad checksum, b: bad checksum, c: bad checksum)
+
+        """,
+    }
+
+    expect files() == before
+  })
+}
+
+test "a lost group returns to its defaults alone, and says so in three ways" with scenarios {
+  with_store(() => {
+    put(0, gains(5, 101), radar(1, 0.5))
+    put(1, radar(1, 0.5), radar(1, 0.75))
+    remove_file(path_of(2))
+    expect run_command("store check") == CommandResult {
+      exit_code: 3,
+      stdout: "gains.kp = 1  # default\ngains.ki = 2  # default\nradar.bias = 0.5\n",
+      stderr: """
+        gains: using defaults (a: out of range, b: holds other parameters, c: blank)
+        radar: copies disagree, using the first with generation 1 (a: good, b: other values, c: blank)
+
+        """,
+    }
+  })
+}
+
+test "a file that can't be read is reported once, and the others decide" with scenarios {
+  with_store(() => {
+    put(2, gains(3, 30), radar(1, 0.5))
+    main_host().edit_disk(fake => fake.denied = [path_of(0)])
+    expect run_command("store check") == CommandResult {
+      exit_code: 4,
+      stdout: stored_values,
+      stderr: """
+        params: store/a.params: access is denied
+        gains: no majority, using the newest good copy, generation 5 (a: unreadable, b: good, c: generation 3)
+        radar: one copy outvoted, using generation 1 (a: unreadable, b: good, c: good)
+
+        """,
+    }
   })
 }
 
@@ -17,16 +114,14 @@ test "a missing folder or a bad schema stops the program" with scenarios {
   with_empty_store(() => {
     expect run_command("elsewhere check")
       == CommandResult { exit_code: 2, stderr: "params: \"elsewhere\": no such file or folder\n" }
-    write_file("store/schema.json", example_schema.replace("0.8", "8"))
+    write_file("store/schema.json", schema_json.replace(`"default": 1`, `"default": 101`))
     expect run_command("store check") == CommandResult {
       exit_code: 2,
       stderr: "params: schema.json: \"groups[0].parameters[0]\": the default must be from min to max\n",
     }
 
-    write_file("store/schema.json", example_schema.replace("radar", "descent"))
-    expect run_command("store check") == CommandResult {
-      exit_code: 2,
-      stderr: "params: schema.json: two groups are named descent\n",
-    }
+    write_file("store/schema.json", schema_json.replace("radar", "gains"))
+    expect run_command("store check")
+      == CommandResult { exit_code: 2, stderr: "params: schema.json: two groups are named gains\n" }
   })
 }

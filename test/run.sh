@@ -4,4 +4,4 @@ set -e
 
 mkdir store
 cp "$(dirname "$0")/../example/schema.json" store/
-"$PROGRAM" store check | grep -qx 'descent.kp = 0.8'
+"$PROGRAM" store check | grep -qx 'descent.kp = 0.8  # default'

@@ -1,0 +1,70 @@
+// What the program tells its user: the values, a line for each group that wasn't in perfect
+// health, and the exit code.
+import ./schema { Group }
+import ./voting { Choice, Condition, Decision }
+
+pub table Status | exit_code: u8 {
+  healthy        | 0
+  needs_repair   | 1
+  used_defaults  | 3
+  disk_failed    | 4
+}
+
+pub fn status(decisions: [Decision], has_disk_failed: Bool, is_repaired: Bool) -> Status {
+  // No other news hides a use of defaults.
+  claim (result.exit_code == 3) == any decision in decisions { decision.choice is :defaults }
+
+  if decisions.any(decision => decision.choice is :defaults) { return :used_defaults }
+  if has_disk_failed { return :disk_failed }
+  is_sound = decisions.all(decision => decision.choice is :stored(_, :unanimous))
+  if is_sound or is_repaired { :healthy } else { :needs_repair }
+}
+
+// Returns a line for each parameter, such as "descent.kp = 0.8".
+pub fn values(group: Group, choice: Choice) -> Text {
+  mark = if choice is :defaults { "  # default" } else { "" }
+  var lines = ""
+  for i, value in choice.values(group) {
+    lines.add("{group.name}.{group.parameters[i].name} = {schema.value_text(value)}{mark}\n")
+  }
+
+  lines
+}
+
+// Says what was chosen and what each copy held, unless all three agreed.
+pub fn finding(group: Group, decision: Decision) -> Text? {
+  claim (result is none) == (decision.choice is :stored(_, :unanimous))
+
+  verdict = match decision.choice {
+    :defaults => "using defaults"
+    :stored(record, basis) => match basis {
+      :unanimous => return none
+      :majority => "one copy outvoted, using generation {record.generation}"
+      :newest => "no majority, using the newest good copy, generation {record.generation}"
+      :tie => "copies disagree, using the first with generation {record.generation}"
+      :rebuilt => "rebuilt by bitwise vote, using generation {record.generation}"
+    }
+  }
+
+  var copies = List<Text>()
+  for id, condition in decision.copies {
+    copies.push("{voting.letter(id)}: {describe(condition, decision.choice)}")
+  }
+
+  "{group.name}: {verdict} ({copies.join(", ")})"
+}
+
+fn describe(condition: Condition, choice: Choice) -> Text {
+  match condition {
+    :unreadable => "unreadable"
+    :blank => "blank"
+    :damaged => "bad checksum"
+    :other_layout => "holds other parameters"
+    :out_of_range(_) => "out of range"
+    :good(record) => match choice {
+      :stored(chosen, _) if record == chosen => "good"
+      :stored(chosen, _) if record.generation == chosen.generation => "other values"
+      else => "generation {record.generation}"
+    }
+  }
+}
