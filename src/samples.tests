@@ -1,6 +1,8 @@
-// Groups and blocks that the tests share.
+// Groups, blocks and a fake medium that the tests share.
 import ./blocks { Block, Record }
-import ./schema { Group, Parameter, Value }
+import ./medium { Medium }
+import ./schema { Group, Parameter, Slot, Value }
+import ./voting { CopyId, Readings }
 
 pub fn gains() -> Group {
   Group {
@@ -23,4 +25,32 @@ pub fn stored(generation: u64, kp: Value) -> Block { blocks.encode(record(genera
 pub fn flipped(take block: Block, bit: Int) -> Block {
   block[bit / 8] ^= u8(1 << (bit % 8))
   block
+}
+
+// One group's three blocks. Writes to the `failing` copies fail, and one that's in place leaves
+// garbage. `history` has the blocks as a power cut in the middle of each write would leave them.
+pub data FakeMedium {
+  blocks: Readings,
+  failing: List<CopyId> = [],
+  writes: List<Text> = [],
+  history: List<Readings> = [],
+}
+
+pub FakeMedium is Medium {
+  fn overwrite(edit self, id: CopyId, _slot: Slot, block: Block) -> Medium.overwrite {
+    @writes.push("overwrite {voting.letter(id)}")
+    @blocks[id] = List.filled(blocks.block_size, u8(0x5a))
+    @history.push(@blocks)
+    if @failing.has(id) { return :failed }
+    @blocks[id] = block
+    :stored
+  }
+
+  fn replace(edit self, id: CopyId, _slot: Slot, block: Block) -> Medium.replace {
+    @writes.push("replace {voting.letter(id)}")
+    @history.push(@blocks)
+    if @failing.has(id) { return :failed }
+    @blocks[id] = block
+    :stored
+  }
 }

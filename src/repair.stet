@@ -1,0 +1,95 @@
+// Brings a group's copies back into agreement, in an order that's safe to cut off at any point.
+import ./blocks { Record }
+import ./medium { Medium }
+import ./schema { Slot }
+import ./voting { Condition, CopyId, Copies }
+
+// How much would be lost by overwriting a copy.
+fn strength(condition: Condition) -> (Int, u64) {
+  match condition {
+    :blank => (0, 0)
+    :damaged => (1, 0)
+    :other_layout => (2, 0)
+    :out_of_range(record) => (3, record.generation)
+    :good(record) => (4, record.generation)
+    :unreadable => (5, 0)
+  }
+}
+
+// An unreadable copy is left alone, since it may be a good one.
+fn needs_repair(condition: Condition, chosen: Record) -> Bool {
+  condition is not :unreadable and condition != :good(chosen)
+}
+
+fn weakest_first(copies: Copies) -> List<CopyId> {
+  claim result.size == 3 and every id in 0..3 { result.has(id) }
+  claim every j in 0..3 {
+    every i in 0..j {
+      result[i] != result[j] and strength(copies[result[i]]) <= strength(copies[result[j]])
+    }
+  }
+
+  ids: List<CopyId> = [0, 1, 2]
+  ids.sorted_by(id => strength(copies[id]))
+}
+
+// Some other copy has the chosen record on disk.
+spec fn is_held_elsewhere(copies: Copies, chosen: Record, id: CopyId) -> Bool {
+  (any other in 0..3 { other != id and copies[other] == :good(chosen) })
+    or any Medium.replace(other, _, _) returned :stored { other != id }
+}
+
+spec fn only_weaker_were_written(copies: Copies, id: CopyId) -> Bool {
+  (every Medium.overwrite(earlier, _, _) returned _ {
+    strength(copies[earlier]) <= strength(copies[id])
+  })
+    and every Medium.replace(earlier, _, _) returned _ {
+      strength(copies[earlier]) <= strength(copies[id])
+    }
+}
+
+// Writes the chosen record to each copy that lacks it, and returns those that were repaired. A
+// failure doesn't stop the others from being tried.
+pub fn repair(slot: Slot, copies: Copies, chosen: Record) -> List<CopyId> {
+  // Only the chosen record is written, and never over a copy that has it or that couldn't be read.
+  claim before Medium.overwrite(id, at, block) {
+    at == slot
+      and blocks.holds(block, chosen)
+      and copies[id] != :good(chosen)
+      and copies[id] is not :unreadable
+  }
+
+  claim before Medium.replace(id, at, block) {
+    at == slot and blocks.holds(block, chosen) and copies[id] is not :good(_) | :unreadable
+  }
+
+  // A write that could be torn is only made while another copy has the chosen record.
+  claim before Medium.overwrite(id, _, _) { is_held_elsewhere(copies, chosen, id) }
+
+  // No copy is written after a stronger one.
+  claim before Medium.overwrite(id, _, _) { only_weaker_were_written(copies, id) }
+  claim before Medium.replace(id, _, _) { only_weaker_were_written(copies, id) }
+
+  block = blocks.encode(chosen)
+  is_on_disk = copies.has(:good(chosen))
+  order = weakest_first(copies)
+  var repaired = List<CopyId>()
+  for at, id in order {
+    invariant every Medium.overwrite(earlier, _, _) returned _ { order[..at].has(earlier) }
+    invariant every Medium.replace(earlier, _, _) returned _ { order[..at].has(earlier) }
+
+    if not needs_repair(copies[id], chosen) { continue }
+
+    // A rebuilt record exists only as a vote among all three copies, and tearing any one of them
+    // would lose it. So its first copy is written by replacing a file.
+    is_stored = if is_on_disk or not repaired.is_empty() {
+      Medium.overwrite(id, slot, block) is :stored
+    } else {
+      copies[id] is not :good(_) and Medium.replace(id, slot, block) is :stored
+    }
+
+    if is_stored { repaired.push(id) }
+  }
+
+  repaired
+}
