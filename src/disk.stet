@@ -1,27 +1,59 @@
 // The store's folder, which has schema.json and the three copies. Nothing here decides anything.
 import io
+import json { Json }
 import ./blocks { Block, block_size }
+import ./medium { Medium }
 import ./schema { Group, Slot }
 import ./voting { CopyId, Readings }
 
+// Each write is noted in this file before it starts, and the file is removed after a run's last
+// write. So a run that finds it knows that an earlier one was interrupted, and where.
+const note_name: Str = "writing.json"
+
+pub data Write is Json { id: CopyId }
+
 pub type Store {
   folder: io.Folder,
-  lock: io.Lock,  // held until the Store is dropped
+  lock: io.Lock,                // held until the Store is dropped
+  doubtful: List<CopyId> = [],  // files whose last write may read back without being on the disk
+  has_note: Bool = false,
   pub readonly groups: List<Group>,
   pub readonly problems: Set<Text> = Set(),  // each way in which a file has failed in this run
 }
 
 // Waits until no other run is changing the store.
-pub fn open_to_read(path: Path) -> Store {
-  folder = io.Folder.open_to_read(path)
-  lock = folder.lock(shared: true)
+pub fn open_to_read(path: Path) -> Store { open(io.Folder.open_to_read(path), is_shared: true) }
+
+// Waits until no other run is using the store.
+pub fn open_to_edit(path: Path) -> Store { open(io.Folder.open_to_edit(path), is_shared: false) }
+
+fn open(take folder: io.Folder, is_shared: Bool) -> Store {
+  lock = folder.lock(shared: is_shared)
   groups = schema.parse(folder.read("schema.json"))
-  Store { folder, lock, groups }
+  var store = Store { folder, lock, groups }
+  store.read_note()
+  store
+}
+
+// The note has no say in which values are chosen, so a damaged one only puts every file in doubt.
+fn Store.read_note(edit self) {
+  contents = @folder.read(note_name) catch e {
+    if e.reason is :missing { return }
+    @report_problem(e.unquoted())
+    []
+  }
+
+  @has_note = true
+  @doubtful = if json.try_decode<Write>(contents.utf8_lossy()) is some(write) {
+    [write.id]
+  } else {
+    [0, 1, 2]
+  }
 }
 
 fn file_name(id: CopyId) -> Text { "{voting.letter(id)}.params" }
 
-fn Store.note_problem(edit self, problem: Str) {
+fn Store.report_problem(edit self, problem: Str) {
   if @problems.add(problem) { io.print_error("params: {problem}") }
 }
 
@@ -36,14 +68,14 @@ fn Store.read_block(edit self, id: CopyId, slot: Slot) -> Block? {
   {
     file = @folder.open(file_name(id))
     if @earlier_name_of(file, id) is some(name) {
-      @note_problem("{file.name}: it's a hard link to {name}, and not a copy")
+      @report_problem("{file.name}: it's a hard link to {name}, and not a copy")
       return none
     }
 
     _ = file.read_at(slot * block_size, edit block)
   } catch e {
     if e.reason is not :missing {
-      @note_problem(e.unquoted())
+      @report_problem(e.unquoted())
       return none
     }
   }
@@ -61,4 +93,82 @@ fn Store.earlier_name_of(self, file: io.File, id: CopyId) -> Text? {
   }
 
   none
+}
+
+pub Store is Medium {
+  fn overwrite(edit self, id: CopyId, slot: Slot, block: Block) -> Medium.overwrite {
+    @write_in_place(Write { id }, slot * block_size, block) catch e {
+      @report_problem(e.unquoted())
+      return :failed
+    }
+
+    :stored
+  }
+
+  fn replace(edit self, id: CopyId, slot: Slot, block: Block) -> Medium.replace {
+    @write_by_replacing(Write { id }, slot * block_size, block) catch e {
+      @report_problem(e.unquoted())
+      return :failed
+    }
+
+    :stored
+  }
+}
+
+fn Store.write_in_place(edit self, write: Write, at: Size, block: Block) {
+  @settle()  // This may replace the file, so it comes before the file is opened.
+  file = @folder.open_to_write(file_name(write.id))
+
+  // Growing a file that was cut short would rewrite its last block, which may be another group's.
+  if file.size() % block_size != 0 { return @write_by_replacing(write, at, block) }
+
+  @begin(write)
+  file.write_at(at, block)
+  file.sync()
+  @doubtful = []
+}
+
+fn Store.write_by_replacing(edit self, write: Write, at: Size, block: Block) {
+  @settle()
+  var contents = @read_whole_blocks(write.id)
+  contents.grow_to(at + block_size, 0)
+  for i, byte in block { contents[at + i] = byte }
+
+  @begin(write)
+  @folder.save(file_name(write.id), contents)
+  @doubtful = []
+}
+
+fn Store.read_whole_blocks(self, id: CopyId) -> List<u8> {
+  var contents = @folder.read(file_name(id)) catch io.Error { reason: :missing, .. } { [] }
+  contents.grow_to(contents.size.round_up(block_size), 0)
+  contents
+}
+
+fn Store.begin(edit self, write: Write) {
+  require @doubtful.is_empty()
+
+  @has_note = true
+  @folder.save(note_name, json.encode(write))
+  @doubtful = [write.id]
+}
+
+// After a failed sync, Linux goes on serving the lost bytes from memory, and no later sync saves
+// them. Only a new file with the same bytes does. Until it has one, a doubtful copy may be counted
+// as good without being so, and no other write is safe.
+fn Store.settle(edit self) {
+  for id in @doubtful { @folder.save(file_name(id), @read_whole_blocks(id)) }
+  @doubtful = []
+}
+
+// Removes the note, once all that the files hold is known to be on the disk.
+pub fn Store.finish_writing(edit self) {
+  if not @has_note { return }
+  {
+    @settle()
+    @folder.remove(note_name)
+    @has_note = false
+  } catch e {
+    @report_problem(e.unquoted())
+  }
 }

@@ -3,6 +3,8 @@ import cli
 import io
 import json
 import ./disk { Store }
+import ./medium { Medium }
+import ./repair
 import ./report { Status }
 import ./schema
 import ./voting { Decision }
@@ -14,6 +16,7 @@ data Options {
 }
 
 type Command =
+  | boot   // choose each group's values, repair the copies and print the values
   | check  // print the values and what's wrong with the copies, and change nothing
 
 Options is cli.Cli { folder as "FOLDER", command as "COMMAND" }
@@ -28,6 +31,22 @@ fn survey(edit store: Store) -> List<Decision> {
   }
 
   decisions
+}
+
+fn repair_all(edit store: Store, decisions: [Decision]) {
+  // Rebuilt groups go last. Their repair replaces a whole file, which by then shouldn't have the
+  // last good copy of any other group.
+  order = List
+    .filled_by(decisions.size, i => i)
+    .sorted_by(i => decisions[i].choice is :stored(_, :rebuilt))
+  for i in order {
+    :stored(record, _) = decisions[i].choice else continue
+    group = store.groups[i]
+    repaired = with Medium = edit store { repair.repair(group.slot, decisions[i].copies, record) }
+    if not repaired.is_empty() { io.print_error(report.repairs(group, repaired)) }
+  }
+
+  store.finish_writing()
 }
 
 // The values are printed after the lock is released, so that a slow reader holds nobody up.
@@ -45,9 +64,24 @@ fn check(path: Path) -> Outcome {
   outcome_of(store, decisions, is_repaired: false)
 }
 
+fn boot(path: Path) -> Outcome {
+  var store = disk.open_to_edit(path)
+  decisions = survey(edit store)
+  repair_all(edit store, decisions)
+  outcome_of(store, decisions, is_repaired: true)
+}
+
+fn run(options: Options) -> Outcome {
+  path = options.folder.path()
+  match options.command {
+    :boot => boot(path)
+    :check => check(path)
+  }
+}
+
 fn main() -> u8 {
   options = cli.read<Options>("params") catch e { return cli.report(e) }
-  outcome = check(options.folder.path()) catch e {
+  outcome = run(options) catch e {
     return match e {
       io.Error(reason) => io.report(2, "params: {reason}")
       json.Error(reason) => io.report(2, "params: schema.json: {reason}")

@@ -1,6 +1,6 @@
 // These tests run the real main on a simulated machine.
 import server/scenarios {
-  CommandResult, main_host, read_file_bytes, remove_file, run_command, write_file,
+  CommandResult, main_host, power_loss, read_file_bytes, remove_file, run_command, write_file,
 }
 import ./blocks { Block, Record, block_size }
 import ./samples { flipped }
@@ -123,5 +123,99 @@ test "a missing folder or a bad schema stops the program" with scenarios {
     write_file("store/schema.json", schema_json.replace("radar", "gains"))
     expect run_command("store check")
       == CommandResult { exit_code: 2, stderr: "params: schema.json: two groups are named gains\n" }
+  })
+}
+
+// A torn write may leave garbage in a block's padding, which is no part of the copy.
+fn every_file_has(gains_block: Block, radar_block: Block) -> Bool {
+  files().all(
+    file => file is some(bytes)
+      and bytes.size == 2 * block_size
+      and bytes[..48] == gains_block[..48]
+      and bytes[block_size..][..40] == radar_block[..40]
+  )
+}
+
+fn is_fully_repaired() -> Bool { every_file_has(gains(5, 50), radar(1, 0.5)) }
+
+// Stores that can only just be recovered.
+type Damage = different_survivors | rebuilt_and_survivor | files_lost
+
+fn apply(damage: Damage) {
+  match damage {
+    :different_survivors => {
+      put(0, gains(5, 50), hit(radar(1, 0.5), 0))
+      put(1, hit(gains(5, 50), 0), radar(1, 0.5))
+      put(2, gains(3, 30), hit(radar(1, 0.5), 0))
+    }
+    :rebuilt_and_survivor => {
+      put(0, hit(gains(5, 50), 0), radar(1, 0.5))
+      put(1, hit(gains(5, 50), 1), hit(radar(1, 0.5), 0))
+      put(2, hit(gains(5, 50), 2), blocks.blank())
+    }
+    :files_lost => {
+      write_file(path_of(0), gains(5, 50)[..100])
+      put(1, blocks.blank(), radar(1, 0.5))
+      remove_file(path_of(2))
+    }
+  }
+}
+
+test "boot repairs each group from its weakest copy up, and rebuilt groups last" with scenarios {
+  with_store(() => {
+    apply(:rebuilt_and_survivor)
+    expect run_command("store boot") == CommandResult {
+      stdout: stored_values,
+      stderr: """
+        gains: rebuilt by bitwise vote, using generation 5 (a: bad checksum, b: bad checksum, c: bad checksum)
+        radar: no majority, using the newest good copy, generation 1 (a: good, b: bad checksum, c: blank)
+        radar: repaired c, then b
+        gains: repaired a, then b, then c
+
+        """,
+    }
+
+    power_loss()
+    expect is_fully_repaired() and read_file_bytes("store/writing.json") is none
+    expect run_command("store boot") == CommandResult { stdout: stored_values }
+  })
+}
+
+test "a repair loses nothing to a kill, a power cut or a failing disk" with scenarios {
+  with_store(() => {
+    apply(each(Damage.all))
+    main_host().edit_disk(fake => fake.garbles_torn_writes = true)
+    _ = simulate(() => run_command("store boot"))
+    result = run_command("store boot")
+    expect result.exit_code == 0 and result.stdout == stored_values
+    power_loss()
+    expect is_fully_repaired()
+  })
+}
+
+test "defaults are never written, so they're reported at every boot" with scenarios {
+  with_store(() => {
+    for id in 0..3 { put(id, hit(gains(5, 50), 0), radar(1, 0.5)) }
+    before = files()
+    for _ in 0..2 {
+      result = run_command("store boot")
+      expect result.exit_code == 3 and result.stderr.starts_with("gains: using defaults")
+    }
+
+    expect files() == before
+  })
+}
+
+test "a copy that's unreadable for a while isn't outvoted by a repair of the others"
+    with scenarios {
+  with_store(() => {
+    put(1, hit(gains(5, 50), 0), radar(1, 0.5))
+    put(2, gains(3, 30), radar(1, 0.5))
+    before = files()
+    main_host().edit_disk(fake => fake.denied = [path_of(0)])
+    expect run_command("store boot").exit_code == 4
+    main_host().edit_disk(fake => fake.denied = [])
+    expect files() == before
+    expect run_command("store boot").stdout == stored_values
   })
 }

@@ -16,11 +16,6 @@ fn strength(condition: Condition) -> (Int, u64) {
   }
 }
 
-// An unreadable copy is left alone, since it may be a good one.
-fn needs_repair(condition: Condition, chosen: Record) -> Bool {
-  condition is not :unreadable and condition != :good(chosen)
-}
-
 fn weakest_first(copies: Copies) -> List<CopyId> {
   claim result.size == 3 and every id in 0..3 { result.has(id) }
   claim every j in 0..3 {
@@ -51,16 +46,18 @@ spec fn only_weaker_were_written(copies: Copies, id: CopyId) -> Bool {
 // Writes the chosen record to each copy that lacks it, and returns those that were repaired. A
 // failure doesn't stop the others from being tried.
 pub fn repair(slot: Slot, copies: Copies, chosen: Record) -> List<CopyId> {
-  // Only the chosen record is written, and never over a copy that has it or that couldn't be read.
+  // Only the chosen record is written, and never over a copy that has it. Replacing a file isn't
+  // allowed to displace any good copy.
   claim before Medium.overwrite(id, at, block) {
-    at == slot
-      and blocks.holds(block, chosen)
-      and copies[id] != :good(chosen)
-      and copies[id] is not :unreadable
+    at == slot and blocks.holds(block, chosen) and copies[id] != :good(chosen)
   }
 
   claim before Medium.replace(id, at, block) {
-    at == slot and blocks.holds(block, chosen) and copies[id] is not :good(_) | :unreadable
+    at == slot and blocks.holds(block, chosen) and copies[id] is not :good(_)
+  }
+
+  claim if copies.has(:unreadable) {
+    Medium.overwrite never called and Medium.replace never called
   }
 
   // A write that could be torn is only made while another copy has the chosen record.
@@ -70,6 +67,10 @@ pub fn repair(slot: Slot, copies: Copies, chosen: Record) -> List<CopyId> {
   claim before Medium.overwrite(id, _, _) { only_weaker_were_written(copies, id) }
   claim before Medium.replace(id, _, _) { only_weaker_were_written(copies, id) }
 
+  // An unreadable copy may be the only one with the latest update. Even if it were left alone,
+  // making the other two agree would outvote it once it could be read again.
+  if copies.has(:unreadable) { return [] }
+
   block = blocks.encode(chosen)
   is_on_disk = copies.has(:good(chosen))
   order = weakest_first(copies)
@@ -78,7 +79,7 @@ pub fn repair(slot: Slot, copies: Copies, chosen: Record) -> List<CopyId> {
     invariant every Medium.overwrite(earlier, _, _) returned _ { order[..at].has(earlier) }
     invariant every Medium.replace(earlier, _, _) returned _ { order[..at].has(earlier) }
 
-    if not needs_repair(copies[id], chosen) { continue }
+    if copies[id] is :good(record) and record == chosen { continue }
 
     // A rebuilt record exists only as a vote among all three copies, and tearing any one of them
     // would lose it. So its first copy is written by replacing a file.

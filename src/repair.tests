@@ -1,4 +1,3 @@
-import arrays
 import ./blocks { Block }
 import ./samples { FakeMedium, flipped, gains, stored }
 import ./voting { Readings }
@@ -78,7 +77,9 @@ test "wherever a repair is cut off, and whichever copies fail, the same record i
       for cut in fake.history { expect chosen_from(cut) == chosen }
     }
 
+    block: Block? = blocks.encode(chosen)
+    is_readable = readings.all(reading => reading is not none)
     expect after_repair(readings).blocks
-      == arrays.map(readings, had => had.map(_ => blocks.encode(chosen)))
+      == if is_readable { [block, block, block] } else { readings }
   }
 }

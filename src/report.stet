@@ -1,7 +1,7 @@
 // What the program tells its user: the values, a line for each group that wasn't in perfect
 // health, and the exit code.
 import ./schema { Group }
-import ./voting { Choice, Condition, Decision }
+import ./voting { Choice, Condition, CopyId, Decision }
 
 pub table Status | exit_code: u8 {
   healthy        | 0
@@ -67,4 +67,8 @@ fn describe(condition: Condition, choice: Choice) -> Text {
       else => "generation {record.generation}"
     }
   }
+}
+
+pub fn repairs(group: Group, repaired: [CopyId]) -> Text {
+  "{group.name}: repaired {repaired.map(id => voting.letter(id)).join(", then ")}"
 }
