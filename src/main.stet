@@ -7,6 +7,7 @@ import ./medium { Medium }
 import ./repair
 import ./report { Status }
 import ./schema
+import ./update { Refusal }
 import ./voting { Decision }
 
 // Keeps three copies of every parameter, and votes among them.
@@ -18,6 +19,10 @@ data Options {
 type Command =
   | boot   // choose each group's values, repair the copies and print the values
   | check  // print the values and what's wrong with the copies, and change nothing
+  // boot, and then update one group, as in: set radar scale=1.02
+  | set(group: Text, changes: Changes)
+
+type Changes = List<Text> where it.size > 0
 
 Options is cli.Cli { folder as "FOLDER", command as "COMMAND" }
 
@@ -49,13 +54,16 @@ fn repair_all(edit store: Store, decisions: [Decision]) {
   store.finish_writing()
 }
 
-// The values are printed after the lock is released, so that a slow reader holds nobody up.
-data Outcome { values: Text = "", status: Status }
+// The output is printed after the lock is released, so that a slow reader holds nobody up.
+data Outcome { output: Text = "", status: Status }
 
 fn outcome_of(store: Store, decisions: [Decision], is_repaired: Bool) -> Outcome {
   var values = ""
   for i, group in store.groups { values.add(report.values(group, decisions[i].choice)) }
-  Outcome { values, status: report.status(decisions, not store.problems.is_empty(), is_repaired) }
+  Outcome {
+    output: values,
+    status: report.status(decisions, not store.problems.is_empty(), is_repaired),
+  }
 }
 
 fn check(path: Path) -> Outcome {
@@ -71,11 +79,35 @@ fn boot(path: Path) -> Outcome {
   outcome_of(store, decisions, is_repaired: true)
 }
 
+fn set(path: Path, group_name: Str, words: [Text]) -> Outcome {
+  var store = disk.open_to_edit(path)
+  group = store.groups.first_where(each => each.name == group_name)
+    else fail Refusal.unknown_group(group_name)
+  changes = update.parse_changes(group, words)
+  decisions = survey(edit store)
+  repair_all(edit store, decisions)
+
+  // The copies are read again, to see what the repair really left.
+  record = update.next_record(group, voting.decide(group, store.read(group.slot)), changes)
+  is_stored = with Medium = edit store { update.write(group.slot, record) }
+  if not is_stored {
+    io.print_error("params: the update failed, and the next boot will either finish it or undo it")
+    return Outcome { status: :disk_failed }
+  }
+
+  store.finish_writing()
+  Outcome {
+    output: "{group.name}: stored generation {record.generation}\n",
+    status: if store.problems.is_empty() { :healthy } else { :disk_failed },
+  }
+}
+
 fn run(options: Options) -> Outcome {
   path = options.folder.path()
   match options.command {
     :boot => boot(path)
     :check => check(path)
+    :set(group, changes) => set(path, group, changes)
   }
 }
 
@@ -83,12 +115,13 @@ fn main() -> u8 {
   options = cli.read<Options>("params") catch e { return cli.report(e) }
   outcome = run(options) catch e {
     return match e {
+      Refusal(reason) => io.report(1, "params: not updated: {reason}")
       io.Error(reason) => io.report(2, "params: {reason}")
       json.Error(reason) => io.report(2, "params: schema.json: {reason}")
       schema.Duplicate(reason) => io.report(2, "params: schema.json: {reason}")
     }
   }
 
-  io.write_stdout(outcome.values) catch e { return io.report(5, "params: output was lost: {e}") }
+  io.write_stdout(outcome.output) catch e { return io.report(5, "params: output was lost: {e}") }
   outcome.status.exit_code
 }

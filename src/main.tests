@@ -1,6 +1,7 @@
 // These tests run the real main on a simulated machine.
 import server/scenarios {
-  CommandResult, main_host, power_loss, read_file_bytes, remove_file, run_command, write_file,
+  CommandResult, check_all_or_nothing, check_concurrent, main_host, power_loss, read_file_bytes,
+  remove_file, run_command, write_file,
 }
 import ./blocks { Block, Record, block_size }
 import ./samples { flipped }
@@ -182,6 +183,7 @@ test "boot repairs each group from its weakest copy up, and rebuilt groups last"
 }
 
 test "a repair loses nothing to a kill, a power cut or a failing disk" with scenarios {
+  set_time_limit(120s)
   with_store(() => {
     apply(each(Damage.all))
     main_host().edit_disk(fake => fake.garbles_torn_writes = true)
@@ -217,5 +219,86 @@ test "a copy that's unreadable for a while isn't outvoted by a repair of the oth
     main_host().edit_disk(fake => fake.denied = [])
     expect files() == before
     expect run_command("store boot").stdout == stored_values
+  })
+}
+
+test "set fills a new store one group at a time" with scenarios {
+  with_empty_store(() => {
+    expect run_command("store set radar bias=0.5").stdout == "radar: stored generation 1\n"
+    expect run_command("store boot").exit_code == 3
+    expect run_command("store set gains ki=-50 kp=1").exit_code == 0
+    expect run_command("store set gains kp=50")
+      == CommandResult { stdout: "gains: stored generation 2\n" }
+    power_loss()
+    expect every_file_has(gains(2, 50), radar(1, 0.5))
+    expect run_command("store boot") == CommandResult { stdout: stored_values }
+  })
+}
+
+test "a refused update changes nothing" with scenarios {
+  with_store(() => {
+    before = files()
+    expect run_command("store set gains ki=1 kp=101") == CommandResult {
+      exit_code: 1,
+      stderr: "params: not updated: the range of kp is from 0 to 100\n",
+    }
+
+    expect run_command("store set thrust kp=1") == CommandResult {
+      exit_code: 1,
+      stderr: "params: not updated: there's no group named thrust\n",
+    }
+
+    expect run_command("store set gains").exit_code == 2
+    expect files() == before
+  })
+}
+
+const updated_values: Str = "gains.kp = 60\ngains.ki = -60\nradar.bias = 0.5\n"
+
+test "whatever fails during an update, the values are the old ones or the new ones" with scenarios {
+  set_time_limit(120s)
+  with_store(() => {
+    if each(false, true) { apply(each(Damage.all)) }
+    main_host().edit_disk(fake => fake.garbles_torn_writes = true)
+    update = simulate(() => run_command("store set gains kp=60 ki=-60"))
+    booted = run_command("store boot")
+    expect booted.exit_code == 0
+    expect booted.stdout == updated_values
+      or (booted.stdout == stored_values and update.stdout == "")
+
+    // What a boot has given out is in all three files, even if the power then fails.
+    power_loss()
+    for id in 0..3 {
+      file = read_file_bytes(path_of(id)) else panic("boot left three files")
+      expect file[..block_size].starts_with(
+        if booted.stdout == updated_values { gains(6, 60)[..48] } else { gains(5, 50)[..48] }
+      )
+    }
+  })
+}
+
+test "the first update is all or nothing, even if its recovery is cut off too" with scenarios {
+  with_empty_store(() => {
+    expect run_command("store set radar bias=0.5").exit_code == 0
+    check_all_or_nothing("store set gains kp=60 ki=-60", reads: ["store boot"], ignored_files: [
+      "store/a.params", "store/b.params", "store/c.params",
+    ])
+  })
+}
+
+table Concurrent | arguments: Str {
+  boot           | "store boot"
+  check          | "store check"
+  set_kp         | "store set gains kp=60"
+  set_ki         | "store set gains ki=-60"
+}
+
+test "two commands at once act as if one ran after the other" with scenarios {
+  set_time_limit(120s)
+  with_store(() => {
+    put(0, hit(gains(5, 50), 0), radar(1, 0.5))
+    check_concurrent(each(Concurrent.all).arguments, each(Concurrent.all).arguments, reads: [
+      "store check",
+    ])
   })
 }

@@ -1,0 +1,121 @@
+// Gives one group new values, by writing a new generation to each copy in turn.
+import ./blocks { Record }
+import ./medium { Medium }
+import ./schema { Group, Slot, Value }
+import ./voting { Decision }
+
+pub type Refusal =
+  | unknown_group(Text)
+  | unknown_parameter(Text)
+  | malformed(Text)
+  | repeated(Text)
+  | out_of_range(name: Text, min: Value, max: Value)
+  | needs_every_value
+  | not_repaired
+  | no_generations_left
+
+Refusal is Shown {
+  fn text(self) -> LogLine {
+    match self {
+      :unknown_group(name) => "there's no group named {name}"
+      :unknown_parameter(name) => "the group has no parameter named {name}"
+      :malformed(word) => "{word} isn't NAME=NUMBER, with at most 9 decimal places and under 9.2e9"
+      :repeated(name) => "the parameter {name} is given twice"
+      :out_of_range(name, min, max) =>
+        "the range of {name} is from {schema.value_text(min)} to {schema.value_text(max)}"
+      :needs_every_value => "the group has no stored values, so give every one of its parameters"
+      :not_repaired => "a copy of the group couldn't be read or repaired"
+      :no_generations_left => "the group's generation can't go any higher"
+    }
+  }
+}
+
+// Reads words such as "kp=0.9". Returns each parameter's new value, or none if it's to stay.
+pub fn parse_changes(group: Group, words: [Text]) -> List<Value?> {
+  var changes: List<Value?> = List.filled(group.parameters.size, none)
+  for word in words {
+    (name, some(number)) = word.cut('=') else fail Refusal.malformed(word)
+    i = group.parameters.find_where(parameter => parameter.name == name)
+      else fail Refusal.unknown_parameter(name)
+    value = Value.read(number) else fail Refusal.malformed(word)
+    parameter = group.parameters[i]
+    if not parameter.allows(value) {
+      fail Refusal.out_of_range(name, parameter.min, parameter.max)
+    }
+
+    if changes[i] is not none { fail Refusal.repeated(name) }
+    changes[i] = value
+  }
+
+  changes
+}
+
+// `decision` has to be of the copies as they are after repair.
+pub fn next_record(group: Group, decision: Decision, changes: [Value?]) -> Record {
+  require changes.size == group.parameters.size
+
+  // Each value is the one that was asked for, or else the stored one. So a default never slips
+  // into a stored group, where it would no longer be reported.
+  claim if succeeds {
+    result.values.size == changes.size and every i, change in changes {
+      if change is some(value) {
+        result.values[i] == value
+      } else {
+        decision.choice is :stored(current, _) and current.values.get(i) == result.values[i]
+      }
+    }
+  }
+
+  // The update starts from three copies that agree, or from none that's of use, and outranks them.
+  claim if succeeds { decision.choice is :stored(_, :unanimous) | :defaults }
+  claim if succeeds {
+    every condition in decision.copies {
+      condition is not :unreadable
+        and if condition is :good(had) | :out_of_range(had) { had.generation < result.generation }
+    }
+  }
+
+  if decision.copies.has(:unreadable) { fail Refusal.not_repaired }
+  current: List<Value> = match decision.choice {
+    :stored(record, :unanimous) => record.values
+    :stored(_, _) => fail Refusal.not_repaired
+    :defaults => []
+  }
+
+  var values = List<Value>()
+  for i, change in changes {
+    values.push(change else current.get(i) else fail Refusal.needs_every_value)
+  }
+
+  // A wider range could make an out-of-range copy good again, so its generation counts too.
+  var latest: u64 = 0
+  for condition in decision.copies {
+    if condition is :good(had) | :out_of_range(had) { latest = max(latest, had.generation) }
+  }
+
+  generation = latest.checked_add(1) else fail Refusal.no_generations_left
+  Record { layout: blocks.layout_of(group), generation, values }
+}
+
+// Returns whether all three copies have the record. It stops at a failure, which may have spoiled
+// one copy, so as not to spoil another.
+pub fn write(slot: Slot, record: Record) -> Bool {
+  // The copies are written in order, each only once those before it are on the disk.
+  claim before Medium.overwrite(id, at, block) {
+    id == Medium.overwrite.calls.size
+      and at == slot
+      and blocks.holds(block, record)
+      and every Medium.overwrite(_, _, _) returned outcome { outcome is :stored }
+  }
+
+  claim result
+    == (Medium.overwrite.calls.size == 3
+      and every Medium.overwrite(_, _, _) returned outcome { outcome is :stored })
+
+  block = blocks.encode(record)
+  for id in 0..3 {
+    if Medium.overwrite(id, slot, block) is not :stored { return false }
+  }
+
+  true
+}
