@@ -1,8 +1,8 @@
 // The store's folder, which has schema.json and the three copies. Nothing here decides anything.
 import io
-import json { Json }
+import json
 import ./blocks { Block, block_size }
-import ./medium { Medium }
+import ./medium { Medium, Write }
 import ./schema { Group, Slot }
 import ./voting { CopyId, Readings }
 
@@ -10,14 +10,13 @@ import ./voting { CopyId, Readings }
 // write. So a run that finds it knows that an earlier one was interrupted, and where.
 const note_name: Str = "writing.json"
 
-pub data Write is Json { id: CopyId }
-
 pub type Store {
   folder: io.Folder,
   lock: io.Lock,                // held until the Store is dropped
   doubtful: List<CopyId> = [],  // files whose last write may read back without being on the disk
   has_note: Bool = false,
   pub readonly groups: List<Group>,
+  pub readonly unfinished: Write? = none,    // what an earlier run's note said
   pub readonly problems: Set<Text> = Set(),  // each way in which a file has failed in this run
 }
 
@@ -44,11 +43,8 @@ fn Store.read_note(edit self) {
   }
 
   @has_note = true
-  @doubtful = if json.try_decode<Write>(contents.utf8_lossy()) is some(write) {
-    [write.id]
-  } else {
-    [0, 1, 2]
-  }
+  @unfinished = json.try_decode<Write>(contents.utf8_lossy())
+  @doubtful = if @unfinished is some(write) { [write.id] } else { [0, 1, 2] }
 }
 
 fn file_name(id: CopyId) -> Text { "{voting.letter(id)}.params" }
@@ -96,8 +92,8 @@ fn Store.earlier_name_of(self, file: io.File, id: CopyId) -> Text? {
 }
 
 pub Store is Medium {
-  fn overwrite(edit self, id: CopyId, slot: Slot, block: Block) -> Medium.overwrite {
-    @write_in_place(Write { id }, slot * block_size, block) catch e {
+  fn overwrite(edit self, write: Write, block: Block) -> Medium.overwrite {
+    @write_in_place(write, block) catch e {
       @report_problem(e.unquoted())
       return :failed
     }
@@ -105,8 +101,8 @@ pub Store is Medium {
     :stored
   }
 
-  fn replace(edit self, id: CopyId, slot: Slot, block: Block) -> Medium.replace {
-    @write_by_replacing(Write { id }, slot * block_size, block) catch e {
+  fn replace(edit self, write: Write, block: Block) -> Medium.replace {
+    @write_by_replacing(write, block) catch e {
       @report_problem(e.unquoted())
       return :failed
     }
@@ -115,22 +111,23 @@ pub Store is Medium {
   }
 }
 
-fn Store.write_in_place(edit self, write: Write, at: Size, block: Block) {
+fn Store.write_in_place(edit self, write: Write, block: Block) {
   @settle()  // This may replace the file, so it comes before the file is opened.
   file = @folder.open_to_write(file_name(write.id))
 
   // Growing a file that was cut short would rewrite its last block, which may be another group's.
-  if file.size() % block_size != 0 { return @write_by_replacing(write, at, block) }
+  if file.size() % block_size != 0 { return @write_by_replacing(write, block) }
 
   @begin(write)
-  file.write_at(at, block)
+  file.write_at(write.slot * block_size, block)
   file.sync()
   @doubtful = []
 }
 
-fn Store.write_by_replacing(edit self, write: Write, at: Size, block: Block) {
+fn Store.write_by_replacing(edit self, write: Write, block: Block) {
   @settle()
   var contents = @read_whole_blocks(write.id)
+  at = write.slot * block_size
   contents.grow_to(at + block_size, 0)
   for i, byte in block { contents[at + i] = byte }
 

@@ -2,6 +2,7 @@
 import cli
 import io
 import json
+import ./diagnosis { diagnose }
 import ./disk { Store }
 import ./medium { Medium }
 import ./repair
@@ -31,7 +32,12 @@ fn survey(edit store: Store) -> List<Decision> {
   var decisions = List<Decision>()
   for group in copy store.groups {
     decision = voting.decide(group, store.read(group.slot))
-    if report.finding(group, decision) is some(line) { io.print_error(line) }
+    diagnosis = diagnose(group.slot, decision.copies, store.unfinished)
+    if diagnosis.interrupted_update is some(generation) {
+      io.print_error(report.interruption(group, generation, decision.choice))
+    }
+
+    if report.finding(group, decision, diagnosis) is some(line) { io.print_error(line) }
     decisions.push(decision)
   }
 

@@ -68,7 +68,7 @@ test "check reports outvoted and rebuilt groups, and changes nothing" with scena
       stdout: stored_values,
       stderr: """
         gains: one copy outvoted, using generation 5 (a: good, b: other values, c: good)
-        radar: rebuilt by bitwise vote, using generation 1 (a: bad checksum, b: bad checksum, c: bad checksum)
+        radar: rebuilt by bitwise vote, using generation 1 (a: corrupt, b: corrupt, c: corrupt)
 
         """,
     }
@@ -168,8 +168,8 @@ test "boot repairs each group from its weakest copy up, and rebuilt groups last"
     expect run_command("store boot") == CommandResult {
       stdout: stored_values,
       stderr: """
-        gains: rebuilt by bitwise vote, using generation 5 (a: bad checksum, b: bad checksum, c: bad checksum)
-        radar: no majority, using the newest good copy, generation 1 (a: good, b: bad checksum, c: blank)
+        gains: rebuilt by bitwise vote, using generation 5 (a: corrupt, b: corrupt, c: corrupt)
+        radar: no majority, using the newest good copy, generation 1 (a: good, b: corrupt, c: blank)
         radar: repaired c, then b
         gains: repaired a, then b, then c
 
@@ -274,6 +274,45 @@ test "whatever fails during an update, the values are the old ones or the new on
         if booted.stdout == updated_values { gains(6, 60)[..48] } else { gains(5, 50)[..48] }
       )
     }
+  })
+}
+
+test "an interrupted update is reported as one, and never as corruption" with scenarios {
+  set_time_limit(120s)
+  with_store(() => {
+    main_host().edit_disk(fake => fake.garbles_torn_writes = true)
+    before = files()
+    _ = simulate(() => run_command("store set gains kp=60 ki=-60"))
+    is_partway = files() != before and not every_file_has(gains(6, 60), radar(1, 0.5))
+    booted = run_command("store boot")
+    expect not booted.stderr.contains("corrupt")
+    if is_partway {
+      fate = if booted.stdout == updated_values { "kept" } else { "dropped" }
+      expect booted.stderr.starts_with(
+        "gains: the update to generation 6 was interrupted, and its values are {fate}\n"
+      )
+    }
+  })
+}
+
+test "a torn copy and a corrupt one are told apart in the same report" with scenarios {
+  with_store(() => {
+    put(0, hit(gains(5, 50), 0), hit(radar(1, 0.5), 0))
+    write_file("store/writing.json", `{"purpose":{"update":6},"id":0,"slot":0}`)
+    expect run_command("store check").stderr == """
+      gains: the update to generation 6 was interrupted, and its values are dropped
+      gains: one copy outvoted, using generation 5 (a: torn by an interrupted write, b: good, c: good)
+      radar: one copy outvoted, using generation 1 (a: corrupt, b: good, c: good)
+
+      """
+  })
+}
+
+test "a damaged note changes no value, and is removed" with scenarios {
+  with_store(() => {
+    write_file("store/writing.json", [0xff, 0])
+    expect run_command("store boot") == CommandResult { stdout: stored_values }
+    expect is_fully_repaired() and read_file_bytes("store/writing.json") is none
   })
 }
 

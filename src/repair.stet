@@ -1,6 +1,6 @@
 // Brings a group's copies back into agreement, in an order that's safe to cut off at any point.
 import ./blocks { Record }
-import ./medium { Medium }
+import ./medium { Medium, Write }
 import ./schema { Slot }
 import ./voting { Condition, CopyId, Copies }
 
@@ -31,15 +31,15 @@ fn weakest_first(copies: Copies) -> List<CopyId> {
 // Some other copy has the chosen record on disk.
 spec fn is_held_elsewhere(copies: Copies, chosen: Record, id: CopyId) -> Bool {
   (any other in 0..3 { other != id and copies[other] == :good(chosen) })
-    or any Medium.replace(other, _, _) returned :stored { other != id }
+    or any Medium.replace(other, _) returned :stored { other.id != id }
 }
 
 spec fn only_weaker_were_written(copies: Copies, id: CopyId) -> Bool {
-  (every Medium.overwrite(earlier, _, _) returned _ {
-    strength(copies[earlier]) <= strength(copies[id])
+  (every Medium.overwrite(earlier, _) returned _ {
+    strength(copies[earlier.id]) <= strength(copies[id])
   })
-    and every Medium.replace(earlier, _, _) returned _ {
-      strength(copies[earlier]) <= strength(copies[id])
+    and every Medium.replace(earlier, _) returned _ {
+      strength(copies[earlier.id]) <= strength(copies[id])
     }
 }
 
@@ -48,12 +48,12 @@ spec fn only_weaker_were_written(copies: Copies, id: CopyId) -> Bool {
 pub fn repair(slot: Slot, copies: Copies, chosen: Record) -> List<CopyId> {
   // Only the chosen record is written, and never over a copy that has it. Replacing a file isn't
   // allowed to displace any good copy.
-  claim before Medium.overwrite(id, at, block) {
-    at == slot and blocks.holds(block, chosen) and copies[id] != :good(chosen)
+  claim before Medium.overwrite(write, block) {
+    write.slot == slot and blocks.holds(block, chosen) and copies[write.id] != :good(chosen)
   }
 
-  claim before Medium.replace(id, at, block) {
-    at == slot and blocks.holds(block, chosen) and copies[id] is not :good(_)
+  claim before Medium.replace(write, block) {
+    write.slot == slot and blocks.holds(block, chosen) and copies[write.id] is not :good(_)
   }
 
   claim if copies.has(:unreadable) {
@@ -61,11 +61,11 @@ pub fn repair(slot: Slot, copies: Copies, chosen: Record) -> List<CopyId> {
   }
 
   // A write that could be torn is only made while another copy has the chosen record.
-  claim before Medium.overwrite(id, _, _) { is_held_elsewhere(copies, chosen, id) }
+  claim before Medium.overwrite(write, _) { is_held_elsewhere(copies, chosen, write.id) }
 
   // No copy is written after a stronger one.
-  claim before Medium.overwrite(id, _, _) { only_weaker_were_written(copies, id) }
-  claim before Medium.replace(id, _, _) { only_weaker_were_written(copies, id) }
+  claim before Medium.overwrite(write, _) { only_weaker_were_written(copies, write.id) }
+  claim before Medium.replace(write, _) { only_weaker_were_written(copies, write.id) }
 
   // An unreadable copy may be the only one with the latest update. Even if it were left alone,
   // making the other two agree would outvote it once it could be read again.
@@ -76,17 +76,18 @@ pub fn repair(slot: Slot, copies: Copies, chosen: Record) -> List<CopyId> {
   order = weakest_first(copies)
   var repaired = List<CopyId>()
   for at, id in order {
-    invariant every Medium.overwrite(earlier, _, _) returned _ { order[..at].has(earlier) }
-    invariant every Medium.replace(earlier, _, _) returned _ { order[..at].has(earlier) }
+    invariant every Medium.overwrite(earlier, _) returned _ { order[..at].has(earlier.id) }
+    invariant every Medium.replace(earlier, _) returned _ { order[..at].has(earlier.id) }
 
     if copies[id] is :good(record) and record == chosen { continue }
 
     // A rebuilt record exists only as a vote among all three copies, and tearing any one of them
     // would lose it. So its first copy is written by replacing a file.
+    write = Write { purpose: :repair, id, slot }
     is_stored = if is_on_disk or not repaired.is_empty() {
-      Medium.overwrite(id, slot, block) is :stored
+      Medium.overwrite(write, block) is :stored
     } else {
-      copies[id] is not :good(_) and Medium.replace(id, slot, block) is :stored
+      copies[id] is not :good(_) and Medium.replace(write, block) is :stored
     }
 
     if is_stored { repaired.push(id) }

@@ -1,5 +1,6 @@
 // What the program tells its user: the values, a line for each group that wasn't in perfect
 // health, and the exit code.
+import ./diagnosis { Diagnosis }
 import ./schema { Group }
 import ./voting { Choice, Condition, CopyId, Decision }
 
@@ -31,8 +32,14 @@ pub fn values(group: Group, choice: Choice) -> Text {
   lines
 }
 
+pub fn interruption(group: Group, generation: u64, choice: Choice) -> Text {
+  is_used = choice is :stored(record, _) and record.generation == generation
+  fate = if is_used { "its values are kept" } else { "its values are dropped" }
+  "{group.name}: the update to generation {generation} was interrupted, and {fate}"
+}
+
 // Says what was chosen and what each copy held, unless all three agreed.
-pub fn finding(group: Group, decision: Decision) -> Text? {
+pub fn finding(group: Group, decision: Decision, diagnosis: Diagnosis) -> Text? {
   claim (result is none) == (decision.choice is :stored(_, :unanimous))
 
   verdict = match decision.choice {
@@ -48,17 +55,18 @@ pub fn finding(group: Group, decision: Decision) -> Text? {
 
   var copies = List<Text>()
   for id, condition in decision.copies {
-    copies.push("{voting.letter(id)}: {describe(condition, decision.choice)}")
+    is_torn = diagnosis.torn == id
+    copies.push("{voting.letter(id)}: {describe(condition, decision.choice, is_torn)}")
   }
 
   "{group.name}: {verdict} ({copies.join(", ")})"
 }
 
-fn describe(condition: Condition, choice: Choice) -> Text {
+fn describe(condition: Condition, choice: Choice, is_torn: Bool) -> Text {
   match condition {
     :unreadable => "unreadable"
     :blank => "blank"
-    :damaged => "bad checksum"
+    :damaged => if is_torn { "torn by an interrupted write" } else { "corrupt" }
     :other_layout => "holds other parameters"
     :out_of_range(_) => "out of range"
     :good(record) => match choice {

@@ -1,7 +1,7 @@
 // Groups, blocks and a fake medium that the tests share.
 import ./blocks { Block, Record }
-import ./medium { Medium }
-import ./schema { Group, Parameter, Slot, Value }
+import ./medium { Medium, Write }
+import ./schema { Group, Parameter, Value }
 import ./voting { CopyId, Readings }
 
 pub fn gains() -> Group {
@@ -37,7 +37,8 @@ pub data FakeMedium {
 }
 
 pub FakeMedium is Medium {
-  fn overwrite(edit self, id: CopyId, _slot: Slot, block: Block) -> Medium.overwrite {
+  fn overwrite(edit self, write: Write, block: Block) -> Medium.overwrite {
+    id = write.id
     @writes.push("overwrite {voting.letter(id)}")
     @blocks[id] = List.filled(blocks.block_size, u8(0x5a))
     @history.push(@blocks)
@@ -46,7 +47,8 @@ pub FakeMedium is Medium {
     :stored
   }
 
-  fn replace(edit self, id: CopyId, _slot: Slot, block: Block) -> Medium.replace {
+  fn replace(edit self, write: Write, block: Block) -> Medium.replace {
+    id = write.id
     @writes.push("replace {voting.letter(id)}")
     @history.push(@blocks)
     if @failing.has(id) { return :failed }

@@ -1,6 +1,6 @@
 // Gives one group new values, by writing a new generation to each copy in turn.
 import ./blocks { Record }
-import ./medium { Medium }
+import ./medium { Medium, Write }
 import ./schema { Group, Slot, Value }
 import ./voting { Decision }
 
@@ -101,20 +101,21 @@ pub fn next_record(group: Group, decision: Decision, changes: [Value?]) -> Recor
 // one copy, so as not to spoil another.
 pub fn write(slot: Slot, record: Record) -> Bool {
   // The copies are written in order, each only once those before it are on the disk.
-  claim before Medium.overwrite(id, at, block) {
-    id == Medium.overwrite.calls.size
-      and at == slot
+  claim before Medium.overwrite(target, block) {
+    target.id == Medium.overwrite.calls.size
+      and target.slot == slot
       and blocks.holds(block, record)
-      and every Medium.overwrite(_, _, _) returned outcome { outcome is :stored }
+      and every Medium.overwrite(_, _) returned outcome { outcome is :stored }
   }
 
   claim result
     == (Medium.overwrite.calls.size == 3
-      and every Medium.overwrite(_, _, _) returned outcome { outcome is :stored })
+      and every Medium.overwrite(_, _) returned outcome { outcome is :stored })
 
   block = blocks.encode(record)
   for id in 0..3 {
-    if Medium.overwrite(id, slot, block) is not :stored { return false }
+    target = Write { purpose: :update(record.generation), id, slot }
+    if Medium.overwrite(target, block) is not :stored { return false }
   }
 
   true
