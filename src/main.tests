@@ -1,4 +1,5 @@
 // These tests run the real main on a simulated machine.
+import tasks
 import server/scenarios {
   CommandResult, check_all_or_nothing, check_concurrent, main_host, power_loss, read_file_bytes,
   remove_file, run_command, write_file,
@@ -339,5 +340,97 @@ test "two commands at once act as if one ran after the other" with scenarios {
     check_concurrent(each(Concurrent.all).arguments, each(Concurrent.all).arguments, reads: [
       "store check",
     ])
+  })
+}
+
+test "three updates at once are all kept" with scenarios {
+  with_store(() => {
+    commands: List<Text> = ["gains kp=60", "gains ki=-60", "radar bias=2"]
+    results =
+      simulate(only: [], () => tasks.map(commands, command => run_command("store set {command}")))
+    expect results.all(result => result.exit_code == 0)
+    expect every_file_has(gains(7, 60), radar(2, 2))
+  })
+}
+
+type Kp = Int where 0 <= it <= 100
+type Offset = Int where 0 <= it < 48
+
+type Mishap =
+  | removed
+  | cut_short(u16)
+  | overwritten(is_radar: Bool, at: Offset, bytes: List<u8>)
+  | restored(age: u8)
+  | from_another_store(generation: u64, kp: Kp)
+
+type Step = set_kp(Kp) | boot_after(CopyId, Mishap)
+type Steps = List<Step> where it.size <= 12
+
+// The model is just the last value that was set.
+test "whatever happens to one file between boots, the values are those last set" (steps: Steps)
+    with scenarios {
+  with_store(() => {
+    var kp: Kp = 50, backups = List<List<u8>>()
+    for step in steps {
+      file = read_file_bytes(path_of(0)) else panic("each step leaves three files")
+      backups.push(file)
+      match step {
+        :set_kp(value) => {
+          expect run_command("store set gains kp={value}").exit_code == 0
+          kp = value
+        }
+        :boot_after(id, mishap) => {
+          match mishap {
+            :removed => remove_file(path_of(id))
+            :cut_short(size) => write_file(path_of(id), file.first_items(size))
+            :overwritten(is_radar, at, bytes) => {
+              start = at + if is_radar { block_size } else { 0 }
+              write_file(
+                path_of(id),
+                concat([file[..start], bytes, file[min(start + bytes.size, file.size)..]]),
+              )
+            }
+            :restored(age) => write_file(path_of(id), backups[Int(age) % backups.size])
+            :from_another_store(generation, other) =>
+              put(id, gains(generation, Value(other)), radar(generation, 1))
+          }
+
+          booted = run_command("store boot")
+          expect booted.exit_code == 0
+          expect booted.stdout == "gains.kp = {kp}\ngains.ki = -50\nradar.bias = 0.5\n"
+        }
+      }
+
+      expect run_command("store check").stderr == ""
+    }
+  })
+}
+
+test "editing the schema never puts a value under the wrong name, or erases it" with scenarios {
+  with_store(() => {
+    before = files()
+    swapped_slots = schema_json
+      .replace(`"slot": 0`, "#")
+      .replace(`"slot": 1`, `"slot": 0`)
+      .replace("#", `"slot": 1`)
+    edits: List<Text> = [
+      swapped_slots,
+      schema_json.replace("ki", "kd"),
+      schema_json.replace(`"max": 100`, `"max": 49`),
+    ]
+    for edited in edits {
+      write_file("store/schema.json", edited)
+      booted = run_command("store boot")
+      expect booted.exit_code == 3 and booted.stdout.starts_with("gains.kp = 1  # default\n")
+      expect files() == before
+    }
+  })
+}
+
+test "values that can't be printed have their own exit code" with scenarios {
+  with_store(() => {
+    process = scenarios.start_command("store boot")
+    process.close_output()
+    expect process.wait_for_exit(1m) == 5
   })
 }
