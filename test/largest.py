@@ -1,0 +1,72 @@
+#!/usr/bin/env python3
+# Runs $PROGRAM on the largest store: 1,024 groups of 500 parameters. The files are written here,
+# from the format's description, and not by the program.
+import json, os, struct, subprocess, time
+
+GROUPS, PARAMETERS, BLOCK = 1024, 500, 4096
+ONES = 2**64 - 1
+
+
+def crc_of_byte(crc):
+    for _ in range(8):
+        crc = (crc >> 1) ^ (0xC96C5795D7870F42 if crc & 1 else 0)
+    return crc
+
+
+TABLE = [crc_of_byte(byte) for byte in range(256)]
+
+
+def crc64(data):
+    crc = ONES
+    for byte in data:
+        crc = TABLE[(crc ^ byte) & 255] ^ (crc >> 8)
+    return crc ^ ONES
+
+
+names = [f"p{i}" for i in range(PARAMETERS)]
+
+
+def block(slot):
+    layout = crc64(f"params 1 g{slot}: {' '.join(names)}".encode())
+    values = [(slot - i) * 10**9 for i in range(PARAMETERS)]
+    body = struct.pack(f"<3Q{PARAMETERS}q", layout, 1, PARAMETERS, *values)
+    return (struct.pack("<Q", crc64(body)) + body).ljust(BLOCK, b"\0")
+
+
+def run(*arguments):
+    start = time.monotonic()
+    done = subprocess.run([os.environ["PROGRAM"], "store", *arguments], capture_output=True, text=True)
+    print(f"{arguments[0]}: {time.monotonic() - start:.1f} s")
+    return done
+
+
+os.mkdir("store")
+parameters = [{"name": name, "default": 0, "min": -2000, "max": 2000} for name in names]
+groups = [{"name": f"g{slot}", "slot": slot, "parameters": parameters} for slot in range(GROUPS)]
+with open("store/schema.json", "w") as file:
+    json.dump({"groups": groups}, file)
+
+# Every 16th group has to be rebuilt, and each of the others has one damaged copy.
+image = b"".join(block(slot) for slot in range(GROUPS))
+for copy, letter in enumerate("abc"):
+    damaged = bytearray(image)
+    for slot in range(GROUPS):
+        if slot % 16 == 0 or slot % 3 == copy:
+            damaged[slot * BLOCK + 32 + copy] ^= 1
+    with open(f"store/{letter}.params", "wb") as file:
+        file.write(damaged)
+
+values = "".join(f"g{slot}.p{i} = {slot - i}\n" for slot in range(GROUPS) for i in range(PARAMETERS))
+for command, code in [("check", 1), ("boot", 0)]:
+    done = run(command)
+    assert done.returncode == code and done.stdout == values, done.stderr[-500:]
+    assert done.stderr.count("rebuilt") == 64 and done.stderr.count("outvoted") == 960
+
+for letter in "abc":
+    with open(f"store/{letter}.params", "rb") as file:
+        assert file.read() == image
+
+done = run("set", "g1023", *[f"{name}=7" for name in names])
+assert (done.returncode, done.stdout, done.stderr) == (0, "g1023: stored generation 2\n", "")
+done = run("boot")
+assert done.returncode == 0 and done.stdout.endswith("g1023.p498 = 7\ng1023.p499 = 7\n")
