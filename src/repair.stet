@@ -16,6 +16,14 @@ fn strength(condition: Condition) -> (Int, u64) {
   }
 }
 
+// A bad copy is weaker than any good one, and an older good copy is weaker than a newer one.
+pub proof fn what_is_weaker(condition: Condition, other: Record) {
+  require condition is not :unreadable
+  require if condition is :good(record) { record.generation < other.generation }
+
+  claim strength(condition) < strength(:good(other))
+}
+
 fn weakest_first(copies: Copies) -> List<CopyId> {
   claim result.size == 3 and every id in 0..3 { result.has(id) }
   claim every j in 0..3 {

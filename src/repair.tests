@@ -29,6 +29,9 @@ test "the weakest copy is repaired first" {
     == ["overwrite c", "overwrite a"]
   expect after_repair([stored(5, 50), newest, stored(7, 101)]).writes
     == ["overwrite c", "overwrite a"]
+  other_layout = blocks.encode(Record { ..samples.record(9, 90), layout: 1 })
+  expect after_repair([other_layout, hit(newest, 0), newest]).writes
+    == ["overwrite b", "overwrite a"]
 }
 
 test "nothing is written in place until a rebuilt group has a good copy" {

@@ -118,6 +118,14 @@ pub fn decide(group: Group, readings: Readings) -> Decision {
     }
   }
 
+  // Repair goes by these conditions, so they have to be true of the files.
+  claim every id, condition in result.copies {
+    (condition is :unreadable) == (readings[id] is none) and every record: Record {
+      (condition == :good(record))
+        == (readings[id] is some(block) and is_good(group, block, record))
+    }
+  }
+
   copies = [assess(group, readings[0]), assess(group, readings[1]), assess(group, readings[2])]
   Decision { copies, choice: weigh(copies, rebuild(group, readings)) }
 }
