@@ -1,4 +1,6 @@
 // params FOLDER COMMAND
+must only panic explicitly
+
 import cli
 import io
 import json
@@ -34,10 +36,10 @@ fn survey(edit store: Store) -> List<Decision> {
     decision = voting.decide(group, store.read(group.slot))
     diagnosis = diagnose(group.slot, decision.copies, store.unfinished)
     if diagnosis.interrupted_update is some(generation) {
-      io.print_error(report.interruption(group, generation, decision.choice))
+      io.print_error(report.interruption(decision, generation))
     }
 
-    if report.finding(group, decision, diagnosis) is some(line) { io.print_error(line) }
+    if report.finding(decision, diagnosis) is some(line) { io.print_error(line) }
     decisions.push(decision)
   }
 
@@ -47,13 +49,10 @@ fn survey(edit store: Store) -> List<Decision> {
 fn repair_all(edit store: Store, decisions: [Decision]) {
   // Rebuilt groups go last. Their repair replaces a whole file, which by then shouldn't have the
   // last good copy of any other group.
-  order = List
-    .filled_by(decisions.size, i => i)
-    .sorted_by(i => decisions[i].choice is :stored(_, :rebuilt))
-  for i in order {
-    :stored(record, _) = decisions[i].choice else continue
-    group = store.groups[i]
-    repaired = with Medium = edit store { repair.repair(group.slot, decisions[i].copies, record) }
+  for decision in decisions.sorted_by(each => each.choice is :stored(_, :rebuilt)) {
+    :stored(record, _) = decision.choice else continue
+    group = decision.group
+    repaired = with Medium = edit store { repair.repair(group.slot, decision.copies, record) }
     if not repaired.is_empty() { io.print_error(report.repairs(group, repaired)) }
   }
 
@@ -64,10 +63,8 @@ fn repair_all(edit store: Store, decisions: [Decision]) {
 data Outcome { output: Text = "", status: Status }
 
 fn outcome_of(store: Store, decisions: [Decision], is_repaired: Bool) -> Outcome {
-  var values = ""
-  for i, group in store.groups { values.add(report.values(group, decisions[i].choice)) }
   Outcome {
-    output: values,
+    output: decisions.map(decision => report.values(decision)).join(""),
     status: report.status(decisions, not store.problems.is_empty(), is_repaired),
   }
 }
@@ -94,7 +91,7 @@ fn set(path: Path, group_name: Str, words: [Text]) -> Outcome {
   repair_all(edit store, decisions)
 
   // The copies are read again, to see what the repair really left.
-  record = update.next_record(group, voting.decide(group, store.read(group.slot)), changes)
+  record = update.next_record(voting.decide(group, store.read(group.slot)), changes)
   is_stored = with Medium = edit store { update.write(group.slot, record) }
   if not is_stored {
     io.print_error("params: the update failed, and the next boot will either finish it or undo it")

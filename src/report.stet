@@ -22,24 +22,25 @@ pub fn status(decisions: [Decision], has_disk_failed: Bool, is_repaired: Bool) -
 }
 
 // Returns a line for each parameter, such as "descent.kp = 0.8".
-pub fn values(group: Group, choice: Choice) -> Text {
-  mark = if choice is :defaults { "  # default" } else { "" }
+pub fn values(decision: Decision) -> Text {
+  group = decision.group
+  mark = if decision.choice is :defaults { "  # default" } else { "" }
   var lines = ""
-  for i, value in choice.values(group) {
+  for i, value in decision.values() {
     lines.add("{group.name}.{group.parameters[i].name} = {schema.value_text(value)}{mark}\n")
   }
 
   lines
 }
 
-pub fn interruption(group: Group, generation: u64, choice: Choice) -> Text {
-  is_used = choice is :stored(record, _) and record.generation == generation
+pub fn interruption(decision: Decision, generation: u64) -> Text {
+  is_used = decision.choice is :stored(record, _) and record.generation == generation
   fate = if is_used { "its values are kept" } else { "its values are dropped" }
-  "{group.name}: the update to generation {generation} was interrupted, and {fate}"
+  "{decision.group.name}: the update to generation {generation} was interrupted, and {fate}"
 }
 
 // Says what was chosen and what each copy held, unless all three agreed.
-pub fn finding(group: Group, decision: Decision, diagnosis: Diagnosis) -> Text? {
+pub fn finding(decision: Decision, diagnosis: Diagnosis) -> Text? {
   claim (result is none) == (decision.choice is :stored(_, :unanimous))
 
   verdict = match decision.choice {
@@ -59,7 +60,7 @@ pub fn finding(group: Group, decision: Decision, diagnosis: Diagnosis) -> Text? 
     copies.push("{voting.letter(id)}: {describe(condition, decision.choice, is_torn)}")
   }
 
-  "{group.name}: {verdict} ({copies.join(", ")})"
+  "{decision.group.name}: {verdict} ({copies.join(", ")})"
 }
 
 fn describe(condition: Condition, choice: Choice, is_torn: Bool) -> Text {

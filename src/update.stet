@@ -51,8 +51,8 @@ pub fn parse_changes(group: Group, words: [Text]) -> List<Value?> {
 }
 
 // `decision` has to be of the copies as they are after repair.
-pub fn next_record(group: Group, decision: Decision, changes: [Value?]) -> Record {
-  require changes.size == group.parameters.size
+pub fn next_record(decision: Decision, changes: [Value?]) -> Record {
+  require changes.size == decision.group.parameters.size
 
   // Each value is the one that was asked for, or else the stored one. So a default never slips
   // into a stored group, where it would no longer be reported.
@@ -94,7 +94,7 @@ pub fn next_record(group: Group, decision: Decision, changes: [Value?]) -> Recor
   }
 
   generation = latest.checked_add(1) else fail Refusal.no_generations_left
-  Record { layout: blocks.layout_of(group), generation, values }
+  Record { layout: blocks.layout_of(decision.group), generation, values }
 }
 
 // Returns whether all three copies have the record. It stops at a failure, which may have spoiled

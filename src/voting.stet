@@ -30,7 +30,13 @@ pub type Basis =
 
 pub type Choice = stored(Record, Basis) | defaults
 
-pub data Decision { copies: Copies, choice: Choice }
+// Only `decide` makes one of these.
+pub type Decision {
+  pub readonly group: Group,
+  pub readonly copies: Copies,
+  pub readonly choice: Choice,
+}
+  claim if @choice is :stored(record, _) { @group.allows(record.values) }
 
 // The block holds this record under a checksum that passes, and the record suits the group.
 spec fn is_good(group: Group, block: Block, record: Record) -> Bool {
@@ -127,20 +133,22 @@ pub fn decide(group: Group, readings: Readings) -> Decision {
   }
 
   copies = [assess(group, readings[0]), assess(group, readings[1]), assess(group, readings[2])]
-  Decision { copies, choice: weigh(copies, rebuild(group, readings)) }
+  Decision { group, copies, choice: weigh(copies, rebuild(group, readings)) }
 }
 
-pub fn Choice.values(self, group: Group) -> List<Value> {
-  match self {
+pub fn Decision.values(self) -> List<Value> {
+  claim if @choice is :stored(record, _) { result == record.values }
+
+  match @choice {
     :stored(record, _) => record.values
-    :defaults => group.defaults()
+    :defaults => @group.defaults()
   }
 }
 
 // Whatever the files hold, no value that's used is out of its range.
 pub proof fn stays_in_range(group: Group, readings: Readings) {
-  claim decide(group, readings).choice.values(group).size == group.parameters.size
-  claim every i, value in decide(group, readings).choice.values(group) {
+  claim decide(group, readings).values().size == group.parameters.size
+  claim every i, value in decide(group, readings).values() {
     group.parameters[i].min <= value <= group.parameters[i].max
   }
 }
