@@ -7,7 +7,8 @@ import ./voting { CopyId }
 pub type Purpose = repair | update(generation: u64)
 
 // Which copy of which group is being written, and why.
-pub data Write is Json { purpose: Purpose, id: CopyId, slot: Slot }
+pub data Write { purpose: Purpose, id: CopyId, slot: Slot }
+Write is Json { is_saved = true }
 
 pub port Medium {
   // Writes in place, as to an EEPROM. If that fails or is cut off, the block may hold anything.
