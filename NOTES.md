@@ -17,3 +17,22 @@
 4. A group rebuilt by bitwise voting is accepted only if its checksum passes.
 5. Repair starts with the weakest copy, and never overwrites the last good copy of a group.
 6. Any use of defaults is reported.
+
+## Other rules
+- A group isn't repaired or updated while any of its copies is unreadable, since that one may have the
+  latest update. To give up on a file, remove it, and the next boot makes it again.
+- A missing or short file is blank. A link, a pipe or a folder in a file's place is unreadable, and so
+  is a second name for another copy.
+- A group that has no stored values can only be set by giving all of its parameters. The others keep
+  any value that `set` doesn't name.
+- Every update adds a generation, even if it changes no value. If a group's copies are all lost, it
+  starts again at 1.
+- Renaming a group, changing its slot, or renaming, adding, removing or reordering its parameters
+  returns it to its defaults. So does a range that excludes a stored value. Undoing that edit brings
+  the values back, unless the slot has been set since.
+- After a write that failed or was cut off, that file is saved again whole, with the same bytes, before
+  anything else is written. If that fails too, nothing more is written. Every write needs a little
+  free space, for its note.
+- A torn copy is reported as torn until the note is removed or replaced. If it's still there after
+  that, as when a group's first update was dropped, it's usually reported as corrupt.
+- The padding after a group's values isn't checked or repaired.
