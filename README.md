@@ -5,11 +5,11 @@ interrupted update from random corruption, and repairs the copies in a safe orde
 
 Build it with `stet release -o out/params`. Then, with out/ on your PATH:
 
-    $ mkdir /tmp/lander && cp example/schema.json /tmp/lander
-    $ params /tmp/lander set descent kp=1.25 ki=0.04 kd=0.3 2> /dev/null
+    $ mkdir lander && cp example/schema.json lander
+    $ params lander set descent kp=1.25 ki=0.04 kd=0.3 2> /dev/null
     descent: stored generation 1
-    $ printf X | dd of=/tmp/lander/b.params bs=1 seek=32 conv=notrunc status=none
-    $ params /tmp/lander boot
+    $ printf X | dd of=lander/b.params bs=1 seek=32 conv=notrunc status=none
+    $ params lander boot
     descent: one copy outvoted, using generation 1 (a: good, b: corrupt, c: good)
     radar: using defaults (a: blank, b: blank, c: blank)
     touchdown: using defaults (a: blank, b: blank, c: blank)
