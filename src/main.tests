@@ -254,6 +254,67 @@ test "a refused update changes nothing" with scenarios {
   })
 }
 
+test "set reports on every group and repairs it, as boot does" with scenarios {
+  with_store(() => {
+    put(0, hit(gains(5, 50), 0), hit(radar(1, 0.5), 0))
+    put(1, gains(5, 50), hit(radar(1, 0.5), 1))
+    put(2, gains(5, 50), hit(radar(1, 0.5), 2))
+    expect run_command("store set gains kp=60 ki=-60") == CommandResult {
+      stdout: "gains: stored generation 6\n",
+      stderr: """
+        gains: one copy outvoted, using generation 5 (a: corrupt, b: good, c: good)
+        radar: rebuilt by bitwise vote, using generation 1 (a: corrupt, b: corrupt, c: corrupt)
+        gains: repaired a
+        radar: repaired a, then b, then c
+
+        """,
+    }
+
+    expect every_file_has(gains(6, 60), radar(1, 0.5))
+  })
+}
+
+test "set reports each group that has its defaults, even if it then refuses" with scenarios {
+  with_empty_store(() => {
+    report = """
+      gains: using defaults (a: blank, b: blank, c: blank)
+      radar: using defaults (a: blank, b: blank, c: blank)
+
+      """
+    refusal = "the group has no stored values, so give every one of its parameters"
+    expect run_command("store set gains kp=60")
+      == CommandResult { exit_code: 1, stderr: "{report}params: not updated: {refusal}\n" }
+    expect run_command("store set radar bias=0.5")
+      == CommandResult { stdout: "radar: stored generation 1\n", stderr: report }
+  })
+}
+
+test "set exits with 4 if any file failed, and says whether it stored the values" with scenarios {
+  with_store(() => {
+    var has_stored_despite_failure = false, has_failed = false
+    for passing in 0..40 {
+      for id in 0..3 { put(id, gains(5, 50), radar(1, 0.5)) }
+      main_host().edit_disk(fake => fake.failing_changes = [passing])
+      result = run_command("store set gains kp=60 ki=-60")
+      main_host().edit_disk(fake => fake.failing_changes = [])
+
+      expect result.exit_code == if result.stderr == "" { 0 } else { 4 }
+      if result.stderr.contains("params: the update failed") {
+        expect result.stdout == ""
+        has_failed = true
+      } else {
+        expect result.stdout == "gains: stored generation 6\n"
+        expect every_file_has(gains(6, 60), radar(1, 0.5))
+        if result.exit_code == 4 { has_stored_despite_failure = true }
+      }
+
+      expect run_command("store boot").exit_code == 0
+    }
+
+    expect has_failed and has_stored_despite_failure
+  })
+}
+
 const updated_values: Str = "gains.kp = 60\ngains.ki = -60\nradar.bias = 0.5\n"
 
 test "whatever fails during an update, the values are the old ones or the new ones" with scenarios {
