@@ -36,3 +36,4 @@
 - A torn copy is reported as torn until the note is removed or replaced. If it's still there after
   that, as when a group's first update was dropped, it's usually reported as corrupt.
 - The padding after a group's values isn't checked or repaired.
+- Whatever a file has after its last slot, at 4 MB, is ignored, and is dropped if it's saved whole.

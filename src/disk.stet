@@ -10,6 +10,10 @@ import ./voting { CopyId, Readings }
 // write. So a run that finds it knows that an earlier one was interrupted, and where.
 const note_name: Str = "writing.json"
 
+// A damaged file may have any size, so no more is read than could be of use.
+const max_note_size = block_size
+const max_copy_size = schema.slot_count * block_size
+
 pub type Store {
   folder: io.Folder,
   lock: io.Lock,                // held until the Store is dropped
@@ -36,9 +40,9 @@ fn open(take folder: io.Folder, is_shared: Bool) -> Store {
 
 // The note has no say in which values are chosen, so a damaged one only puts every file in doubt.
 fn Store.read_note(edit self) {
-  contents = @folder.read(note_name) catch e {
+  contents = @folder.read(note_name, max_bytes: max_note_size) catch e {
     if e.reason is :missing { return }
-    @report_problem(e.unquoted())
+    if e.reason is not :too_large { @report_problem(e.unquoted()) }
     []
   }
 
@@ -137,8 +141,9 @@ fn Store.write_by_replacing(edit self, write: Write, block: Block) {
 }
 
 fn Store.read_whole_blocks(self, id: CopyId) -> List<u8> {
-  var contents = @folder.read(file_name(id)) catch io.Error { reason: :missing, .. } { [] }
-  contents.grow_to(contents.size.round_up(block_size), 0)
+  file = @folder.open(file_name(id)) catch io.Error { reason: :missing, .. } { return [] }
+  var contents = List.filled(min(file.size(), max_copy_size).round_up(block_size), u8(0))
+  _ = file.read_at(0, edit contents)
   contents
 }
 

@@ -89,3 +89,16 @@ test "the next run saves the file that a note names, or all three if the note is
   Disk.restart(each(0..4))
   expect files() == seen and not Fs.files.has(note_path)
 }
+
+test "a write leaves every other slot as it was, however long the file is" {
+  size = each(0, 100, block_size, 2 * block_size + 1, max_copy_size, max_copy_size + 1)
+  had = List.filled(size, u8(7))
+  io.save("store/b.params", had)
+  var store = open_to_edit("store")
+  expect store.put(each(Way.all), 1)
+
+  var expected = copy had.first_items(4096 * 1024)
+  expected.grow_to(max(expected.size.round_up(4096), 8192), 0)
+  expect io.read("store/b.params") == concat([expected[..4096], stored(9, 90), expected[8192..]])
+  expect files()[0] == original(0) and files()[2] == original(2)
+}

@@ -63,6 +63,15 @@ for make in 'mkfifo' 'mkdir' 'ln -s a.params' 'ln store/a.params'; do
   cmp store/a.params store/c.params
 done
 
+# A file whose size has been damaged isn't read whole. These are sparse, and so take no space.
+spoil a 32
+truncate -s $((1024 * 1024 * 1024 * 1024 + 1)) store/a.params store/writing.json
+expect_exit 0 boot
+expect_report 'descent: repaired a'
+expect_values
+[ "$(stat -c %s store/a.params)" = $((1024 * 4096)) ]
+[ ! -e store/writing.json ]
+
 # Updates that run at once take turns.
 for i in 1 2 3 4 5 6 7 8; do "$PROGRAM" store set radar bias_m=$i > /dev/null & done
 wait
