@@ -37,6 +37,41 @@ pub type Decision {
   pub readonly choice: Choice,
 }
   claim if @choice is :stored(record, _) { @group.allows(record.values) }
+  claim if @choice is :stored(record, basis) { is_borne_out(basis, record, @copies) }
+
+// What each basis says about the copies. No two of these can be true of one record.
+spec fn is_borne_out(basis: Basis, record: Record, copies: Copies) -> Bool {
+  match basis {
+    :unanimous => copies.count_of(:good(record)) == 3
+    :majority => copies.count_of(:good(record)) == 2
+    :newest => none_agree(copies) and any id in 0..3 {
+      copies[id] == :good(record)
+        and every other in 0..3 { other == id or is_behind(copies[other], record) }
+    }
+    :tie => none_agree(copies) and any id in 0..3 {
+      copies[id] == :good(record)
+        and (every earlier in 0..id { is_behind(copies[earlier], record) })
+        and (any later in id + 1..3 { is_level(copies[later], record) })
+        and every other in copies { is_behind(other, record) or is_level(other, record) }
+    }
+    :rebuilt => none_agree(copies) and every other in copies { is_behind(other, record) }
+  }
+}
+
+spec fn none_agree(copies: Copies) -> Bool {
+  every j in 0..3 {
+    every i in 0..j { copies[i] is not :good(_) or copies[i] != copies[j] }
+  }
+}
+
+// The copy isn't good, or has an older generation.
+spec fn is_behind(condition: Condition, record: Record) -> Bool {
+  if condition is :good(had) { had.generation < record.generation } else { true }
+}
+
+spec fn is_level(condition: Condition, record: Record) -> Bool {
+  condition is :good(had) and had.generation == record.generation
+}
 
 // The block holds this record under a checksum that passes, and the record suits the group.
 spec fn is_good(group: Group, block: Block, record: Record) -> Bool {
@@ -65,6 +100,8 @@ fn rebuild(group: Group, readings: Readings) -> Record? {
 }
 
 fn weigh(copies: Copies, voted: Record?) -> Choice {
+  claim if result is :stored(record, basis) { is_borne_out(basis, record, copies) }
+
   [a, b, c] = copies
   if a is :good(record) and a == b and a == c { return :stored(record, :unanimous) }
   if a is :good(record) and (a == b or a == c) { return :stored(record, :majority) }
@@ -121,6 +158,14 @@ pub fn decide(group: Group, readings: Readings) -> Decision {
     if condition is :good(loser) {
       result.choice is :stored(winner, _)
         and (winner.generation >= loser.generation or result.copies.count_of(:good(winner)) == 2)
+    }
+  }
+
+  // The same goes for a good record that the bitwise vote gives.
+  claim every voted: Record {
+    if readings is [some(a), some(b), some(c)] and is_good(group, blocks.vote(a, b, c), voted) {
+      result.choice is :stored(winner, _)
+        and (winner.generation >= voted.generation or result.copies.count_of(:good(winner)) >= 2)
     }
   }
 
