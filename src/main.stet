@@ -29,8 +29,23 @@ type Changes = List<Text> where it.size > 0
 
 Options is cli.Cli { folder as "FOLDER", command as "COMMAND" }
 
+// Copies are only written by a repair or an update, and each of those goes by a decision on what
+// this run read from that group's own slot.
+claim never uses Medium except [repair.repair, update.apply]
+claim before repair.repair(decision) { was_read(decision) }
+claim before update.apply(decision, _) { was_read(decision) }
+
+spec fn was_read(decision: Decision) -> Bool {
+  any Store.read(_, slot) returned readings {
+    slot == decision.group.slot and readings == decision.readings
+  }
+}
+
 // Decides each group, in the schema's order, and reports any that isn't in perfect health.
 fn survey(edit store: Store) -> List<Decision> {
+  claim result.size == store.groups.size and store.groups == old store.groups
+  claim every i, decision in result { decision.group == store.groups[i] and was_read(decision) }
+
   var decisions = List<Decision>()
   for group in copy store.groups {
     decision = voting.decide(group, store.read(group.slot))
@@ -50,10 +65,8 @@ fn repair_all(edit store: Store, decisions: [Decision]) {
   // Rebuilt groups go last. Their repair replaces a whole file, which by then shouldn't have the
   // last good copy of any other group.
   for decision in decisions.sorted_by(each => each.choice is :stored(_, :rebuilt)) {
-    :stored(record, _) = decision.choice else continue
-    group = decision.group
-    repaired = with Medium = edit store { repair.repair(group.slot, decision.copies, record) }
-    if not repaired.is_empty() { io.print_error(report.repairs(group, repaired)) }
+    repaired = with Medium = edit store { repair.repair(decision) }
+    if not repaired.is_empty() { io.print_error(report.repairs(decision.group, repaired)) }
   }
 
   store.finish_writing()
@@ -83,6 +96,13 @@ fn boot(path: Path) -> Outcome {
 }
 
 fn set(path: Path, group_name: Str, words: [Text]) -> Outcome {
+  // The group that's updated is the one that was named, and its changes are those that were given.
+  claim before update.apply(decision, changes) {
+    decision.group.name == group_name and any update.parse_changes(group, given) returned parsed {
+      group == decision.group and given == words and parsed == changes
+    }
+  }
+
   var store = disk.open_to_edit(path)
   group = store.groups.first_where(each => each.name == group_name)
     else fail Refusal.unknown_group(group_name)
@@ -91,9 +111,9 @@ fn set(path: Path, group_name: Str, words: [Text]) -> Outcome {
   repair_all(edit store, decisions)
 
   // The copies are read again, to see what the repair really left.
-  record = update.next_record(voting.decide(group, store.read(group.slot)), changes)
-  is_stored = with Medium = edit store { update.write(group.slot, record) }
-  if not is_stored {
+  decision = voting.decide(group, store.read(group.slot))
+  stored = with Medium = edit store { update.apply(decision, changes) }
+  record = stored else {
     io.print_error("params: the update failed, and the next boot will either finish it or undo it")
     return Outcome { status: :disk_failed }
   }

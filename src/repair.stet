@@ -2,7 +2,7 @@
 import ./blocks { Record }
 import ./medium { Medium, Write }
 import ./schema { Slot }
-import ./voting { Condition, CopyId, Copies }
+import ./voting { Condition, CopyId, Copies, Decision }
 
 // How much would be lost by overwriting a copy.
 fn strength(condition: Condition) -> (Int, u64) {
@@ -53,7 +53,27 @@ spec fn only_weaker_were_written(copies: Copies, id: CopyId) -> Bool {
 
 // Writes the chosen record to each copy that lacks it, and returns those that were repaired. A
 // failure doesn't stop the others from being tried.
-pub fn repair(slot: Slot, copies: Copies, chosen: Record) -> List<CopyId> {
+pub fn repair(decision: Decision) -> List<CopyId> {
+  // It goes by one decision, and writes nothing for a group that has its defaults.
+  claim before spread(slot, copies, chosen) {
+    slot == decision.group.slot
+      and copies == decision.copies
+      and decision.choice is :stored(record, _)
+      and chosen == record
+  }
+
+  claim spread.calls.size <= 1
+  claim if decision.choice is :stored(_, _) {
+    any spread(_, _, _) returned repaired { result == repaired }
+  }
+
+  claim never uses Medium except [spread]
+
+  :stored(chosen, _) = decision.choice else return []
+  spread(decision.group.slot, decision.copies, chosen)
+}
+
+fn spread(slot: Slot, copies: Copies, chosen: Record) -> List<CopyId> {
   // Only the chosen record is written, and never over a copy that has it. Replacing a file isn't
   // allowed to displace any good copy.
   claim before Medium.overwrite(write, block) {

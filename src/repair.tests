@@ -9,11 +9,7 @@ fn chosen_from(readings: Readings) -> Record? {
 
 fn after_repair(readings: Readings, failing: List<CopyId> = []) -> FakeMedium {
   var fake = FakeMedium { blocks: readings, failing }
-  decision = voting.decide(gains(), readings)
-  if decision.choice is :stored(record, _) {
-    with Medium = edit fake { _ = repair(0, decision.copies, record) }
-  }
-
+  with Medium = edit fake { _ = repair(voting.decide(gains(), readings)) }
   fake
 }
 

@@ -38,6 +38,13 @@ fn is_name(text: Str) -> Bool {
 }
 
 pub fn parse(contents: [u8]) -> List<Group> {
+  // No two groups share a slot, where writing one would destroy the other.
+  claim if succeeds {
+    every j in 0..result.size {
+      every i in 0..j { result[i].slot != result[j].slot }
+    }
+  }
+
   schema = json.decode_strict<Schema>(contents)
   var names = Set<Text>(), slots = Set<Int>()
   for group in schema.groups {

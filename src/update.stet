@@ -30,8 +30,32 @@ Refusal is Shown {
   }
 }
 
+spec fn are_in_range(group: Group, changes: [Value?]) -> Bool {
+  changes.size == group.parameters.size and every i, change in changes {
+    if change is some(value) { group.parameters[i].min <= value <= group.parameters[i].max }
+  }
+}
+
+// The word gives this value to the parameter that has this name.
+fn assigns(word: Str, name: Str, value: Value) -> Bool {
+  word.cut('=') is (before, some(number)) and before == name and Value.read(number) == value
+}
+
 // Reads words such as "kp=0.9". Returns each parameter's new value, or none if it's to stay.
 pub fn parse_changes(group: Group, words: [Text]) -> List<Value?> {
+  claim if succeeds { are_in_range(group, result) }
+
+  // Each new value was given under that parameter's name, and no word is ignored.
+  claim if succeeds {
+    every i, change in result {
+      if change is some(value) {
+        any word in words { assigns(word, group.parameters[i].name, value) }
+      }
+    }
+  }
+
+  claim if succeeds { result.count(change => change is not none) == words.size }
+
   var changes: List<Value?> = List.filled(group.parameters.size, none)
   for word in words {
     (name, some(number)) = word.cut('=') else fail Refusal.malformed(word)
@@ -50,8 +74,28 @@ pub fn parse_changes(group: Group, words: [Text]) -> List<Value?> {
   changes
 }
 
-// `decision` has to be of the copies as they are after repair.
-pub fn next_record(decision: Decision, changes: [Value?]) -> Record {
+// Returns the record that all three copies now have, or none if a write failed. `decision` has to
+// be of the copies as they are after repair.
+pub fn apply(decision: Decision, changes: [Value?]) -> Record? {
+  require changes.size == decision.group.parameters.size
+
+  // The record that follows from this decision is written to this decision's slot.
+  claim before write(slot, record) {
+    slot == decision.group.slot and any next_record(from, given) returned next {
+      from == decision and given == changes and next == record
+    }
+  }
+
+  claim if succeeds and result is some(record) { write(record: record) returned true }
+  claim if fails { write never called }
+  claim write.calls.size <= 1
+  claim never uses Medium except [write]
+
+  record = next_record(decision, changes)
+  if write(decision.group.slot, record) { record } else { none }
+}
+
+fn next_record(decision: Decision, changes: [Value?]) -> Record {
   require changes.size == decision.group.parameters.size
 
   // Each value is the one that was asked for, or else the stored one. So a default never slips
@@ -64,6 +108,11 @@ pub fn next_record(decision: Decision, changes: [Value?]) -> Record {
         decision.choice is :stored(current, _) and current.values.get(i) == result.values[i]
       }
     }
+  }
+
+  // The record will count as good, as long as the values that were asked for are in range.
+  claim if succeeds and are_in_range(decision.group, changes) {
+    result.layout == blocks.layout_of(decision.group) and decision.group.allows(result.values)
   }
 
   // The update starts from three copies that agree, or from none that's of use, and outranks them.
@@ -99,7 +148,7 @@ pub fn next_record(decision: Decision, changes: [Value?]) -> Record {
 
 // Returns whether all three copies have the record. It stops at a failure, which may have spoiled
 // one copy, so as not to spoil another.
-pub fn write(slot: Slot, record: Record) -> Bool {
+fn write(slot: Slot, record: Record) -> Bool {
   // The copies are written in order, each only once those before it are on the disk.
   claim before Medium.overwrite(target, block) {
     target.id == Medium.overwrite.calls.size

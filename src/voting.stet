@@ -33,6 +33,7 @@ pub type Choice = stored(Record, Basis) | defaults
 // Only `decide` makes one of these.
 pub type Decision {
   pub readonly group: Group,
+  pub readonly readings: ProofOnly<Readings>,
   pub readonly copies: Copies,
   pub readonly choice: Choice,
 }
@@ -132,6 +133,8 @@ fn Choice.is_older_than(self, other: Record) -> Bool {
 }
 
 pub fn decide(group: Group, readings: Readings) -> Decision {
+  claim result.group == group and result.readings == readings
+
   // Stored values all come from one block, whose checksum passes, and are in range. That block is
   // the bitwise vote if the group is called rebuilt, and otherwise one of the copies.
   claim if result.choice is :stored(record, basis) {
@@ -178,7 +181,8 @@ pub fn decide(group: Group, readings: Readings) -> Decision {
   }
 
   copies = [assess(group, readings[0]), assess(group, readings[1]), assess(group, readings[2])]
-  Decision { group, copies, choice: weigh(copies, rebuild(group, readings)) }
+  choice = weigh(copies, rebuild(group, readings))
+  Decision { group, readings: proof_only(readings), copies, choice }
 }
 
 pub fn Decision.values(self) -> List<Value> {
