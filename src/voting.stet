@@ -40,6 +40,38 @@ pub type Decision {
   claim if @choice is :stored(record, _) { @group.allows(record.values) }
   claim if @choice is :stored(record, basis) { is_borne_out(basis, record, @copies) }
 
+  // Repair goes by these conditions, so they have to be true of the files.
+  claim every id, condition in @copies {
+    (condition is :unreadable) == (@readings[id] is none) and every record: Record {
+      (condition == :good(record)) == has(@group, @readings[id], record)
+    }
+  }
+
+  // Stored values all come from one block, whose checksum passes, and are in range. That block is
+  // the bitwise vote if the group is called rebuilt, and otherwise one of the copies.
+  claim if @choice is :stored(record, basis) {
+    if basis is :rebuilt {
+      vote_gives(@group, @readings, record)
+    } else {
+      any reading in @readings { has(@group, reading, record) }
+    }
+  }
+
+  // A good record, in a copy or from the vote, only loses to one that's newer or equally new, or to
+  // two copies that agree. So the defaults are only used if there's none.
+  claim every condition in @copies {
+    if condition is :good(rival) { can_stand_against(@choice, rival, @copies) }
+  }
+
+  claim every rival: Record {
+    if vote_gives(@group, @readings, rival) { can_stand_against(@choice, rival, @copies) }
+  }
+
+spec fn can_stand_against(choice: Choice, rival: Record, copies: Copies) -> Bool {
+  choice is :stored(winner, _)
+    and (winner.generation >= rival.generation or copies.count_of(:good(winner)) >= 2)
+}
+
 // What each basis says about the copies. No two of these can be true of one record.
 spec fn is_borne_out(basis: Basis, record: Record, copies: Copies) -> Bool {
   match basis {
@@ -79,6 +111,14 @@ spec fn is_good(group: Group, block: Block, record: Record) -> Bool {
   blocks.holds(block, record)
     and record.layout == blocks.layout_of(group)
     and group.allows(record.values)
+}
+
+pub spec fn has(group: Group, reading: Block?, record: Record) -> Bool {
+  reading is some(block) and is_good(group, block, record)
+}
+
+spec fn vote_gives(group: Group, readings: Readings, record: Record) -> Bool {
+  readings is [some(a), some(b), some(c)] and is_good(group, blocks.vote(a, b, c), record)
 }
 
 fn assess(group: Group, reading: Block?) -> Condition {
@@ -135,51 +175,6 @@ fn Choice.is_older_than(self, other: Record) -> Bool {
 pub fn decide(group: Group, readings: Readings) -> Decision {
   claim result.group == group and result.readings == readings
 
-  // Stored values all come from one block, whose checksum passes, and are in range. That block is
-  // the bitwise vote if the group is called rebuilt, and otherwise one of the copies.
-  claim if result.choice is :stored(record, basis) {
-    if basis is :rebuilt {
-      readings is [some(a), some(b), some(c)] and is_good(group, blocks.vote(a, b, c), record)
-    } else {
-      any reading in readings { reading is some(block) and is_good(group, block, record) }
-    }
-  }
-
-  // The defaults are only used if there's no good copy, and the vote doesn't give one.
-  claim every record: Record {
-    if result.choice is :defaults {
-      (every reading in readings {
-        not (reading is some(block) and is_good(group, block, record))
-      })
-        and not (readings is [some(a), some(b), some(c)]
-          and is_good(group, blocks.vote(a, b, c), record))
-    }
-  }
-
-  // A good copy only loses to a newer or equally new record, or to two copies that agree.
-  claim every condition in result.copies {
-    if condition is :good(loser) {
-      result.choice is :stored(winner, _)
-        and (winner.generation >= loser.generation or result.copies.count_of(:good(winner)) == 2)
-    }
-  }
-
-  // The same goes for a good record that the bitwise vote gives.
-  claim every voted: Record {
-    if readings is [some(a), some(b), some(c)] and is_good(group, blocks.vote(a, b, c), voted) {
-      result.choice is :stored(winner, _)
-        and (winner.generation >= voted.generation or result.copies.count_of(:good(winner)) >= 2)
-    }
-  }
-
-  // Repair goes by these conditions, so they have to be true of the files.
-  claim every id, condition in result.copies {
-    (condition is :unreadable) == (readings[id] is none) and every record: Record {
-      (condition == :good(record))
-        == (readings[id] is some(block) and is_good(group, block, record))
-    }
-  }
-
   copies = [assess(group, readings[0]), assess(group, readings[1]), assess(group, readings[2])]
   choice = weigh(copies, rebuild(group, readings))
   Decision { group, readings: proof_only(readings), copies, choice }
@@ -231,4 +226,36 @@ pub proof fn survives_a_cut(
 
   claim decide(group, readings).choice is :stored(chosen, _)
     and (chosen == after or (chosen == before and torn < 2))
+}
+
+// No block in `now`, and no vote among them, passes the checksum by chance with a record that's
+// neither the chosen one nor the one that it gave before.
+pub spec fn has_no_fluke(before: Decision, now: Readings, chosen: Record) -> Bool {
+  every record: Record {
+    record == chosen
+      or ((every id in 0..3 {
+        if has(before.group, now[id], record) { before.copies[id] == :good(record) }
+      })
+        and if vote_gives(before.group, now, record) {
+          vote_gives(before.group, before.readings, record)
+        })
+  }
+}
+
+// The choice stands as long as the copies that had the chosen record are left alone, and either
+// some copy has it or none has changed.
+pub proof fn choice_stands(before: Decision, after: Decision, chosen: Record) {
+  about has_no_fluke(before, after.readings, chosen)
+
+  require before.choice is :stored(record, _) and record == chosen
+  require after.group == before.group and has_no_fluke(before, after.readings, chosen)
+  require every id in 0..3 {
+    if before.copies[id] == :good(chosen) { after.readings[id] == before.readings[id] }
+  }
+
+  require before.copies.has(:good(chosen))
+    or after.copies.has(:good(chosen))
+    or every id in 0..3 { after.readings[id] == before.readings[id] }
+
+  claim after.choice is :stored(record, _) and record == chosen
 }
