@@ -115,7 +115,26 @@ pub Store is Medium {
   }
 }
 
+spec fn is_noted(write: Write) -> Bool { last Store.begin(_, noted) returned _ and noted == write }
+
 fn Store.write_in_place(edit self, write: Write, block: Block) {
+  // Just this block is written, at its own slot of its own file, and only once that's been noted.
+  claim before io.File.write_at(file, at, data) {
+    at == write.slot * 4096
+      and data == block
+      and (any io.Folder.open_to_write(_, name) returned opened {
+        name == file_name(write.id) and opened.name == file.name
+      })
+      and is_noted(write)
+  }
+
+  claim before Store.write_by_replacing(_, passed, data) { passed == write and data == block }
+  claim if succeeds {
+    Store.write_by_replacing returned _
+      or (io.File.write_at returned _
+        and after io.File.write_at(_, _, _) returned _ { io.File.sync returned _ })
+  }
+
   @settle()  // This may replace the file, so it comes before the file is opened.
   file = @folder.open_to_write(file_name(write.id))
 
@@ -129,26 +148,75 @@ fn Store.write_in_place(edit self, write: Write, block: Block) {
 }
 
 fn Store.write_by_replacing(edit self, write: Write, block: Block) {
-  @settle()
-  var contents = @read_whole_blocks(write.id)
-  at = write.slot * block_size
-  contents.grow_to(at + block_size, 0)
-  for i, byte in block { contents[at + i] = byte }
+  // A copy is saved with the bytes that were just read from it. Only this write's slot of its own
+  // file may differ, once that's been noted. So every other group stays as it was.
+  claim before io.Folder.save(_, name, contents) {
+    name == note_name
+      or (last Store.read_whole_blocks(_, id) returned had
+        and name == file_name(id)
+        and (contents == had
+          or (id == write.id
+            and is_noted(write)
+            and differs_only_in_slot(contents, had, write.slot, block))))
+  }
 
+  claim if succeeds {
+    last io.Folder.save(_, name, contents) returned _
+      and name == file_name(write.id)
+      and every i, byte in block { byte_at(contents, write.slot * 4096 + i) == byte }
+  }
+
+  @settle()
+  contents = with_block(@read_whole_blocks(write.id), write.slot, block)
   @begin(write)
   @folder.save(file_name(write.id), contents)
   @doubtful = []
 }
 
+// Whatever is missing from a file counts as zeros.
+spec fn byte_at(contents: [u8], at: Int) -> u8 { contents.get(at) else 0 }
+
+spec fn differs_only_in_slot(contents: [u8], had: [u8], slot: Slot, block: Block) -> Bool {
+  every at in 0..1024 * 4096 {
+    byte_at(contents, at) == if at / 4096 == slot { block[at % 4096] } else { byte_at(had, at) }
+  }
+}
+
+fn with_block(take contents: List<u8>, slot: Slot, block: Block) -> List<u8> {
+  claim differs_only_in_slot(result, old contents, slot, block)
+
+  at = slot * block_size
+  contents.grow_to(at + block_size, 0)
+  for i, byte in block { contents[at + i] = byte }
+  contents
+}
+
 fn Store.read_whole_blocks(self, id: CopyId) -> List<u8> {
+  // Every slot has the bytes that the file has, and only a missing file is taken to be empty.
+  claim never uses files except [files.read]
+  claim before io.Folder.open(_, name) { name == file_name(id) }
+  claim every had: List<u8> {
+    if succeeds and any io.Folder.open(_, _) returned file { io.holds(file.name, had) } {
+      every at in 0..1024 * 4096 { byte_at(result, at) == byte_at(had, at) }
+    }
+  }
+
+  claim if succeeds {
+    io.Folder.open returned _ or io.Folder.open failed io.Error { reason: :missing, .. }
+  }
+
   file = @folder.open(file_name(id)) catch io.Error { reason: :missing, .. } { return [] }
-  var contents = List.filled(min(file.size(), max_copy_size).round_up(block_size), u8(0))
-  _ = file.read_at(0, edit contents)
+  var contents = file.read_exact(0, min(file.size(), max_copy_size)) else fail file.error(:changed)
+  contents.grow_to(contents.size.round_up(block_size), 0)
   contents
 }
 
 fn Store.begin(edit self, write: Write) {
   require @doubtful.is_empty()
+
+  claim if succeeds {
+    @doubtful == [write.id] and last io.Folder.save(_, name, _) returned _ and name == note_name
+  }
 
   @has_note = true
   @folder.save(note_name, json.encode(write))
@@ -159,12 +227,20 @@ fn Store.begin(edit self, write: Write) {
 // them. Only a new file with the same bytes does. Until it has one, a doubtful copy may be counted
 // as good without being so, and no other write is safe.
 fn Store.settle(edit self) {
+  // A file is saved with the bytes that were just read from it.
+  claim before io.Folder.save(_, name, contents) {
+    last Store.read_whole_blocks(_, id) returned had and name == file_name(id) and contents == had
+  }
+
   for id in @doubtful { @folder.save(file_name(id), @read_whole_blocks(id)) }
   @doubtful = []
 }
 
 // Removes the note, once all that the files hold is known to be on the disk.
 pub fn Store.finish_writing(edit self) {
+  claim before io.Folder.remove(_, name) { name == note_name and Store.settle returned _ }
+  claim never uses files except [Store.settle, io.Folder.remove]
+
   if not @has_note { return }
   {
     @settle()

@@ -35,6 +35,17 @@ claim never uses Medium except [repair.repair, update.apply]
 claim before repair.repair(decision) { was_read(decision) }
 claim before update.apply(decision, _) { was_read(decision) }
 
+// These have their own claims about what they write, or else touch only the note.
+claim never uses files except [
+  files.read,
+  io.Folder.open_to_edit,
+  io.Folder.lock,
+  Store.write_in_place,
+  Store.write_by_replacing,
+  Store.settle,
+  Store.finish_writing,
+]
+
 spec fn was_read(decision: Decision) -> Bool {
   any Store.read(_, slot) returned readings {
     slot == decision.group.slot and readings == decision.readings
@@ -83,6 +94,8 @@ fn outcome_of(store: Store, decisions: [Decision], is_repaired: Bool) -> Outcome
 }
 
 fn check(path: Path) -> Outcome {
+  claim never uses files except [files.read, io.Folder.lock]
+
   var store = disk.open_to_read(path)
   decisions = survey(edit store)
   outcome_of(store, decisions, is_repaired: false)
