@@ -14,6 +14,11 @@ pub table Status | exit_code: u8 {
 pub fn status(decisions: [Decision], has_disk_failed: Bool, is_repaired: Bool) -> Status {
   // No other news hides a use of defaults.
   claim (result.exit_code == 3) == any decision in decisions { decision.choice is :defaults }
+  claim (result.exit_code == 4) == (has_disk_failed and result.exit_code != 3)
+  claim (result.exit_code == 0)
+    == (not has_disk_failed and every decision in decisions {
+      decision.choice is :stored(_, basis) and (is_repaired or basis is :unanimous)
+    })
 
   if decisions.any(decision => decision.choice is :defaults) { return :used_defaults }
   if has_disk_failed { return :disk_failed }
@@ -21,8 +26,21 @@ pub fn status(decisions: [Decision], has_disk_failed: Bool, is_repaired: Bool) -
   if is_sound or is_repaired { :healthy } else { :needs_repair }
 }
 
+// The group's line for its parameter at this position.
+spec fn line_for(decision: Decision, i: Int) -> [u8] {
+  parameter = decision.group.parameters.get(i) else return []
+  start = "{decision.group.name}.{parameter.name} = "
+  match decision.choice {
+    :stored(record, _) => start + schema.value_text(record.values[i]) + "\n"
+    :defaults => start + schema.value_text(parameter.default) + "  # default\n"
+  }
+}
+
 // Returns a line for each parameter, such as "descent.kp = 0.8".
 pub fn values(decision: Decision) -> Text {
+  // Each chosen value is printed once, under its own name, and is marked just if it's a default.
+  claim result == range_list(0, decision.group.parameters.size).flat_map(i => line_for(decision, i))
+
   group = decision.group
   mark = if decision.choice is :defaults { "  # default" } else { "" }
   var lines = ""
@@ -34,14 +52,48 @@ pub fn values(decision: Decision) -> Text {
 }
 
 pub fn interruption(decision: Decision, generation: u64) -> Text {
+  claim result.ends_with(
+    if decision.choice is :stored(record, _) and record.generation == generation {
+      "kept"
+    } else {
+      "dropped"
+    }
+  )
+
   is_used = decision.choice is :stored(record, _) and record.generation == generation
   fate = if is_used { "its values are kept" } else { "its values are dropped" }
   "{decision.group.name}: the update to generation {generation} was interrupted, and {fate}"
 }
 
+// The line names the group, and says how its values were chosen.
+pub spec fn is_finding(line: [u8], decision: Decision) -> Bool {
+  name = decision.group.name
+  match decision.choice {
+    :defaults => line.starts_with("{name}: using defaults (")
+    :stored(_, :unanimous) => false
+    :stored(record, :majority) =>
+      line.starts_with("{name}: one copy outvoted, using generation {record.generation} (")
+    :stored(record, :newest) => line.starts_with(
+      "{name}: no majority, using the newest good copy, generation {record.generation} ("
+    )
+    :stored(record, :tie) => line.starts_with(
+      "{name}: copies disagree, using the first with generation {record.generation} ("
+    )
+    :stored(record, :rebuilt) =>
+      line.starts_with("{name}: rebuilt by bitwise vote, using generation {record.generation} (")
+  }
+}
+
 // Says what was chosen and what each copy held, unless all three agreed.
 pub fn finding(decision: Decision, diagnosis: Diagnosis) -> Text? {
   claim (result is none) == (decision.choice is :stored(_, :unanimous))
+  claim if result is some(line) { is_finding(line, decision) }
+  claim if result is some(line) {
+    a = describe(decision.copies[0], decision.choice, diagnosis.torn == 0)
+    b = describe(decision.copies[1], decision.choice, diagnosis.torn == 1)
+    c = describe(decision.copies[2], decision.choice, diagnosis.torn == 2)
+    line.ends_with("(a: {a}, b: {b}, c: {c})")
+  }
 
   verdict = match decision.choice {
     :defaults => "using defaults"
@@ -64,6 +116,10 @@ pub fn finding(decision: Decision, diagnosis: Diagnosis) -> Text? {
 }
 
 fn describe(condition: Condition, choice: Choice, is_torn: Bool) -> Text {
+  claim (result == "good") == (choice is :stored(chosen, _) and condition == :good(chosen))
+  claim (result == "corrupt") == (condition is :damaged and not is_torn)
+  claim (result == "torn by an interrupted write") == (condition is :damaged and is_torn)
+
   match condition {
     :unreadable => "unreadable"
     :blank => "blank"
