@@ -52,10 +52,20 @@ spec fn was_read(decision: Decision) -> Bool {
   }
 }
 
+// No command updates a group or prints its output until every group has been reported on.
+claim before update.apply(_, _) { survey returned _ }
+claim before io.write_stdout(_) { survey returned _ }
+
+spec fn was_reported(decision: Decision) -> Bool {
+  decision.choice is :stored(_, :unanimous)
+    or any io.print_error(line) returned _ { report.is_finding(line, decision) }
+}
+
 // Decides each group, in the schema's order, and reports any that isn't in perfect health.
 fn survey(edit store: Store) -> List<Decision> {
   claim result.size == store.groups.size and store.groups == old store.groups
   claim every i, decision in result { decision.group == store.groups[i] and was_read(decision) }
+  claim every decision in result { was_reported(decision) }
 
   var decisions = List<Decision>()
   for group in copy store.groups {
@@ -73,6 +83,10 @@ fn survey(edit store: Store) -> List<Decision> {
 }
 
 fn repair_all(edit store: Store, decisions: [Decision]) {
+  claim every decision in decisions {
+    any repair.repair(given) returned _ { given == decision }
+  }
+
   // Rebuilt groups go last. Their repair replaces a whole file, which by then shouldn't have the
   // last good copy of any other group.
   for decision in decisions.sorted_by(each => each.choice is :stored(_, :rebuilt)) {
@@ -86,6 +100,14 @@ fn repair_all(edit store: Store, decisions: [Decision]) {
 // The output is printed after the lock is released, so that a slow reader holds nobody up.
 data Outcome { output: Text = "", status: Status }
 
+// The output is the values of the groups that were surveyed, and any defaults give exit code 3.
+spec fn tells_the_survey(outcome: Outcome) -> Bool {
+  last survey(_) returned decisions
+    and outcome.output == decisions.map(decision => report.values(decision)).join("")
+    and (outcome.status.exit_code == 3)
+      == any decision in decisions { decision.choice is :defaults }
+}
+
 fn outcome_of(store: Store, decisions: [Decision], is_repaired: Bool) -> Outcome {
   Outcome {
     output: decisions.map(decision => report.values(decision)).join(""),
@@ -95,6 +117,7 @@ fn outcome_of(store: Store, decisions: [Decision], is_repaired: Bool) -> Outcome
 
 fn check(path: Path) -> Outcome {
   claim never uses files except [files.read, io.Folder.lock]
+  claim if succeeds { tells_the_survey(result) }
 
   var store = disk.open_to_read(path)
   decisions = survey(edit store)
@@ -102,6 +125,11 @@ fn check(path: Path) -> Outcome {
 }
 
 fn boot(path: Path) -> Outcome {
+  claim if succeeds { tells_the_survey(result) }
+  claim if succeeds {
+    last survey(_) returned surveyed and repair_all(decisions: surveyed) returned _
+  }
+
   var store = disk.open_to_edit(path)
   decisions = survey(edit store)
   repair_all(edit store, decisions)
@@ -114,6 +142,19 @@ fn set(path: Path, group_name: Str, words: [Text]) -> Outcome {
     decision.group.name == group_name and any update.parse_changes(group, given) returned parsed {
       group == decision.group and given == words and parsed == changes
     }
+  }
+
+  // It says that it stored the values just if all three copies have them, and only exits with 0 if
+  // no file has failed either.
+  claim if succeeds {
+    last update.apply(_, _) returned stored
+      and if stored is some(record) {
+        result.output == "{group_name}: stored generation {record.generation}\n"
+          and last Store.finish_writing(finished) returned _
+          and result.status.exit_code == if finished.problems.is_empty() { 0 } else { 4 }
+      } else {
+        result.output == "" and result.status.exit_code == 4
+      }
   }
 
   var store = disk.open_to_edit(path)
@@ -139,6 +180,17 @@ fn set(path: Path, group_name: Str, words: [Text]) -> Outcome {
 }
 
 fn run(options: Options) -> Outcome {
+  claim if succeeds {
+    match options.command {
+      :boot => last boot(_) returned outcome and outcome == result
+      :check => last check(_) returned outcome and outcome == result
+      :set(group, changes) => last set(_, name, words) returned outcome
+        and name == group
+        and words == changes
+        and outcome == result
+    }
+  }
+
   path = options.folder.path()
   match options.command {
     :boot => boot(path)
@@ -148,6 +200,13 @@ fn run(options: Options) -> Outcome {
 }
 
 fn main() -> u8 {
+  // A command's output is printed as it is, and its exit code stands unless the output was lost.
+  claim not run returned _
+    or (io.write_stdout failed _ and result == 5)
+    or (last run(_) returned outcome
+      and io.printed() == outcome.output.bytes
+      and result == outcome.status.exit_code)
+
   options = cli.read<Options>("params") catch e { return cli.report(e) }
   outcome = run(options) catch e {
     return match e {
