@@ -17,6 +17,19 @@ pub fn diagnose(slot: Slot, copies: Copies, unfinished: Write?) -> Diagnosis {
     result.torn == write.id or result.torn is none
   }
 
+  // What a note says is never passed off as corruption.
+  claim if unfinished is some(write) and write.slot == slot {
+    (copies[write.id] is not :damaged or result.torn == write.id)
+      and if write.purpose is :update(generation) { result.interrupted_update == generation }
+  }
+
+  // Without a note, only two good copies that are a generation apart show an interruption.
+  claim if not (unfinished is some(write) and write.slot == slot) and result != Diagnosis {} {
+    copies is [:good(first), _, :good(last)]
+      and first.generation == last.generation + 1
+      and result.interrupted_update == first.generation
+  }
+
   if unfinished is some(write) and write.slot == slot {
     return Diagnosis {
       interrupted_update: match write.purpose {

@@ -97,6 +97,8 @@ fn Store.earlier_name_of(self, file: io.File, id: CopyId) -> Text? {
 
 pub Store is Medium {
   fn overwrite(edit self, write: Write, block: Block) -> Medium.overwrite {
+    claim (result is :stored) == Store.write_in_place(write: write, block: block) returned _
+
     @write_in_place(write, block) catch e {
       @report_problem(e.unquoted())
       return :failed
@@ -106,6 +108,9 @@ pub Store is Medium {
   }
 
   fn replace(edit self, write: Write, block: Block) -> Medium.replace {
+    claim (result is :stored) == Store.write_by_replacing(write: write, block: block) returned _
+    claim io.File.write_at never called
+
     @write_by_replacing(write, block) catch e {
       @report_problem(e.unquoted())
       return :failed

@@ -87,6 +87,7 @@ pub fn apply(decision: Decision, changes: [Value?]) -> Record? {
   }
 
   claim if succeeds and result is some(record) { write(record: record) returned true }
+  claim if succeeds and result is none { write returned false }
   claim if fails { write never called }
   claim write.calls.size <= 1
   claim never uses Medium except [write]
