@@ -223,6 +223,18 @@ test "a copy that's unreadable for a while isn't outvoted by a repair of the oth
   })
 }
 
+test "a boot that can't repair still prints the values, and exits with 4" with scenarios {
+  with_store(() => {
+    apply(each(Damage.all))
+    before = files()
+    main_host().edit_disk(fake => fake.free_bytes = 0)
+    result = run_command("store boot")
+    expect result.exit_code == 4 and result.stdout == stored_values
+    expect not result.stderr.contains("repaired")
+    for id, file in files() { expect (file else []) == (before[id] else []) }
+  })
+}
+
 test "set fills a new store one group at a time" with scenarios {
   with_empty_store(() => {
     expect run_command("store set radar bias=0.5").stdout == "radar: stored generation 1\n"

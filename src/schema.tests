@@ -41,3 +41,9 @@ test value_text {
   -0.25       => "-0.25"
   0.000000001 => "0.000000001"
 }
+
+// The claims on what's printed take this function's word for a value's digits.
+test "a value's text reads back as that value" (units: Int) {
+  value = Value.units(each(units, Int.min_value(), Int.max_value()))
+  expect Value.read(value_text(value)) == value
+}
