@@ -59,25 +59,57 @@ Each write is noted first in FOLDER/writing.json, which is how a torn copy is to
 Without that note, the generations can still show an interrupted update. It has no say in the vote.
 
 ## What's proved
-These are about the blocks that were read and the writes that are asked for.
+These are about the blocks that were read, and the writes and prints that are asked of the system.
+They suppose that memory doesn't run out.
 
+**Choosing**
 - A group's stored values all come from one block whose checksum passes, even if it was rebuilt.
   Every value that's chosen is in range, and a block reads back as it was written.
-- Whatever happens to one copy, two good ones that agree decide. Defaults are only chosen if no copy
-  is good and the vote isn't either.
-- An update writes the copies in order, and stops at a failure. If it's cut off, the old or the new
-  values are chosen, unless a torn block or a vote on it passes the CRC-64 by chance.
+- The choice follows the four rules above, ties included. So whatever happens to one copy, two good
+  ones that agree decide, and defaults are only chosen if no copy is good and the vote isn't either.
+
+**Updating and repairing**
+- Each repair or update goes by one decision, made from what that run read for that group's slot, and
+  writes to the same slot. No two groups share a slot, and `check` writes nothing.
+- An update stores only values that were given under their own names or already stored, and so never
+  a default. It writes the copies in order, and stops at a failure. If it's cut off, a group that had
+  stored values gets the old ones or the new ones.†
 - Repair writes only the chosen values, and never writes a weaker copy after a stronger one. It only
-  overwrites a copy while another has those values.
-- A group that uses defaults gets a line for the report, and gives `boot` and `check` the exit code 3.
-  An update stores only values that were given or already stored, and so never a default.
-- No index or arithmetic in the program's own code can fail.
+  overwrites a copy while another has those values. Wherever it's cut off, and whichever writes fail,
+  the same values are chosen again.†
+- Repair reaches every copy that lacks the values, unless one is unreadable or a write fails.†
+- A write in place is of one block, and is then synced. A file that's saved whole has the bytes that
+  were read from it in every other slot. A block is only written once that's been noted.
+
+† Unless a torn block, or a vote among blocks that differ, passes the CRC-64 by chance with values
+that weren't there before.
+
+**Reporting**
+- `boot` and `check` print each chosen value once, under its own name, and mark just the defaults.
+  They exit with 3 just if they used defaults, unless the output is lost.
+- Before any command prints its output or updates a group, it reports each group whose copies aren't
+  all good and alike. The line says truly whether it was outvoted, rebuilt, decided by generation or
+  returned to its defaults, and which copies were good. The copy that a note names is never called
+  corrupt.
+- `set` says that it stored the values just if all three writes succeeded. It exits with 4 if one
+  didn't, or if any failure of a file was recorded.
+
+No index or arithmetic in the program's own code can fail.
 
 ## What's only tested
-Everything that touches the system: reading, syncing, locking and printing. So is that repair finishes
-its job, that a repair which is cut off leads to the same choice, and that an interruption is told from
-corruption. The tests kill the program, cut the power, tear writes and fail the disk on a simulated
-machine. The scripts in test/ use real files and real kills, and the largest store.
+- That the system does as it's asked: that a sync or a rename lasts, and that runs take turns.
+- Reading a block for the vote, and recording each failure of a file.
+- Which files a note or a failed write puts in doubt, and that those are saved again before any other
+  write. Also that rebuilt groups are repaired last.
+- That a group's first update is all or nothing, and that an interruption is told from corruption
+  after a real cut.
+- How a value's digits are read and printed, the rest of the report's wording, and the exit codes of
+  `boot` and `check` other than 3.
+- That a valid `set` is accepted, that a bad schema is refused, and that the layout word changes with
+  a group's names.
+
+The tests kill the program, cut the power, tear writes and fail the disk on a simulated machine. The
+scripts in test/ use real files and real kills, and the largest store.
 
 On that store, of 512,000 parameters, a healthy boot took 0.6 s and 100 MB. With a damaged copy of
 every group it took 8 s, and rebuilding every group took 32 s.
