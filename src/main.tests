@@ -327,6 +327,26 @@ test "set exits with 4 if any file failed, and says whether it stored the values
   })
 }
 
+test "set exits with 4 if a failed file keeps the update from starting" with scenarios {
+  with_store(() => {
+    put(1, hit(gains(5, 50), 0), radar(1, 0.5))
+    before = files()
+    is_full = each(false, true)
+    main_host().edit_disk(fake => {
+      if is_full { fake.free_bytes = 0 } else { fake.denied = [path_of(2)] }
+    })
+
+    result = run_command("store set gains kp=60")
+    main_host().edit_disk(fake => fake.denied = [])
+    expect result.exit_code == 4 and result.stdout == ""
+    expect result.stderr.ends_with(
+      "params: not updated: a copy of the group couldn't be read or repaired\n"
+    )
+
+    expect files() == before
+  })
+}
+
 const updated_values: Str = "gains.kp = 60\ngains.ki = -60\nradar.bias = 0.5\n"
 
 test "whatever fails during an update, the values are the old ones or the new ones" with scenarios {

@@ -57,7 +57,7 @@ for make in 'mkfifo' 'mkdir' 'ln -s a.params' 'ln store/a.params'; do
   expect_exit 4 boot
   expect_report 'c: unreadable'
   expect_values
-  expect_exit 1 set radar scale=1
+  expect_exit 4 set radar scale=1
   rm -r store/c.params
   expect_exit 0 boot
   cmp store/a.params store/c.params
