@@ -136,7 +136,10 @@ fn boot(path: Path) -> Outcome {
   outcome_of(store, decisions, is_repaired: true)
 }
 
-fn set(path: Path, group_name: Str, words: [Text]) -> Outcome {
+fn set(edit store: Store, group_name: Str, words: [Text]) -> Outcome {
+  // However it ends, a file that has failed gives exit code 4.
+  claim store.problems.is_empty() or (succeeds and result.status.exit_code == 4)
+
   // The group that's updated is the one that was named, and its changes are those that were given.
   claim before update.apply(decision, changes) {
     decision.group.name == group_name and any update.parse_changes(group, given) returned parsed {
@@ -157,7 +160,6 @@ fn set(path: Path, group_name: Str, words: [Text]) -> Outcome {
       }
   }
 
-  var store = disk.open_to_edit(path)
   group = store.groups.first_where(each => each.name == group_name)
     else fail Refusal.unknown_group(group_name)
   changes = update.parse_changes(group, words)
@@ -195,7 +197,10 @@ fn run(options: Options) -> Outcome {
   match options.command {
     :boot => boot(path)
     :check => check(path)
-    :set(group, changes) => set(path, group, changes)
+    :set(group, changes) => {
+      var store = disk.open_to_edit(path)
+      set(edit store, group, changes)
+    }
   }
 }
 
