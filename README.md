@@ -36,7 +36,7 @@ Values go to standard output, and the report to standard error. Runs take turns 
 | 1 | `check` found something to repair, or `set` was refused |
 | 2 | The command line, the folder or the schema can't be used |
 | 3 | `boot` or `check` used defaults. This comes before 1 and 4 |
-| 4 | A file couldn't be read or written. Values are still printed. `set` says whether it stored them |
+| 4 | A file couldn't be read or written. Values are still printed. `set` says whether it stored them. This comes before 1 |
 | 5 | The output was lost |
 
 FOLDER/schema.json lists the groups, as in [the example](example/schema.json). Each has a slot from 0

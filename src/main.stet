@@ -54,7 +54,7 @@ spec fn was_read(decision: Decision) -> Bool {
 
 // No command updates a group or prints its output until every group has been reported on.
 claim before update.apply(_, _) { survey returned _ }
-claim before io.write_stdout(_) { survey returned _ }
+claim before io.write_stdout(output) { output.is_empty() or survey returned _ }
 
 spec fn was_reported(decision: Decision) -> Bool {
   decision.choice is :stored(_, :unanimous)
@@ -138,8 +138,22 @@ fn boot(path: Path) -> Outcome {
 
 fn set(edit store: Store, group_name: Str, words: [Text]) -> Outcome {
   // However it ends, a file that has failed gives exit code 4.
-  claim store.problems.is_empty() or (succeeds and result.status.exit_code == 4)
+  claim store.problems.is_empty() or result.status.exit_code == 4
+  claim (last update_group(_, name, given) returned outcome
+      and name == group_name
+      and given == words
+      and outcome == result)
+    or (update_group failed _
+      and result.output == ""
+      and result.status.exit_code == if store.problems.is_empty() { 1 } else { 4 })
 
+  update_group(edit store, group_name, words) catch reason {
+    io.print_error("params: not updated: {reason}")
+    Outcome { status: if store.problems.is_empty() { :refused } else { :disk_failed } }
+  }
+}
+
+fn update_group(edit store: Store, group_name: Str, words: [Text]) -> Outcome {
   // The group that's updated is the one that was named, and its changes are those that were given.
   claim before update.apply(decision, changes) {
     decision.group.name == group_name and any update.parse_changes(group, given) returned parsed {
@@ -215,7 +229,6 @@ fn main() -> u8 {
   options = cli.read<Options>("params") catch e { return cli.report(e) }
   outcome = run(options) catch e {
     return match e {
-      Refusal(reason) => io.report(1, "params: not updated: {reason}")
       io.Error(reason) => io.report(2, "params: {reason}")
       json.Error(reason) => io.report(2, "params: schema.json: {reason}")
       schema.Duplicate(reason) => io.report(2, "params: schema.json: {reason}")

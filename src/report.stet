@@ -7,6 +7,7 @@ import ./voting { Choice, Condition, CopyId, Decision }
 pub table Status | exit_code: u8 {
   healthy        | 0
   needs_repair   | 1
+  refused        | 1
   used_defaults  | 3
   disk_failed    | 4
 }
