@@ -389,6 +389,24 @@ test "an interrupted update is reported as one, and never as corruption" with sc
   })
 }
 
+test "an update isn't called kept while an unreadable copy could undo it" with scenarios {
+  with_store(() => {
+    put(0, gains(6, 60), radar(1, 0.5))
+    write_file("store/writing.json", `{"purpose":{"update":6},"id":0,"slot":0}`)
+    start = "gains: the update to generation 6 was interrupted, and"
+
+    main_host().edit_disk(fake => fake.denied = [path_of(1)])
+    first = run_command("store boot")
+    expect first.stdout == updated_values
+    expect first.stderr.contains("{start} its fate depends on a copy that can't be read\n")
+
+    main_host().edit_disk(fake => fake.denied = [])
+    second = run_command("store boot")
+    expect second.stdout == stored_values
+    expect second.stderr.starts_with("{start} its values are dropped\n")
+  })
+}
+
 test "a torn copy and a corrupt one are told apart in the same report" with scenarios {
   with_store(() => {
     put(0, hit(gains(5, 50), 0), hit(radar(1, 0.5), 0))
