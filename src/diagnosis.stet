@@ -2,7 +2,7 @@
 // say in which values are chosen.
 import ./medium { Write }
 import ./schema { Slot }
-import ./voting { Copies, CopyId }
+import ./voting { Copies, CopyId, Decision }
 
 pub data Diagnosis {
   interrupted_update: u64? = none,  // the generation that it was writing
@@ -56,4 +56,22 @@ fn step_in_generations(copies: Copies) -> u64? {
 
 fn torn_if_damaged(copies: Copies, id: CopyId) -> CopyId? {
   if copies[id] is :damaged { id } else { none }
+}
+
+// What becomes of an interrupted update's values.
+pub type Fate = kept | dropped
+
+pub fn fate(decision: Decision, generation: u64) -> Fate {
+  is_used = decision.choice is :stored(record, _) and record.generation == generation
+  if is_used { :kept } else { :dropped }
+}
+
+// Values that are called kept or dropped stay so, whatever an unreadable copy turns out to hold.
+pub proof fn fate_is_final(now: Decision, later: Decision, generation: u64) {
+  require later.group == now.group
+  require every id in 0..3 {
+    now.readings[id] is none or later.readings[id] == now.readings[id]
+  }
+
+  claim fate(later, generation) == fate(now, generation)
 }

@@ -4,7 +4,7 @@ must only panic explicitly
 import cli
 import io
 import json
-import ./diagnosis { diagnose }
+import ./diagnosis { diagnose, fate }
 import ./disk { Store }
 import ./medium { Medium }
 import ./repair
@@ -72,7 +72,7 @@ fn survey(edit store: Store) -> List<Decision> {
     decision = voting.decide(group, store.read(group.slot))
     diagnosis = diagnose(group.slot, decision.copies, store.unfinished)
     if diagnosis.interrupted_update is some(generation) {
-      io.print_error(report.interruption(decision, generation))
+      io.print_error(report.interruption(group, generation, fate(decision, generation)))
     }
 
     if report.finding(decision, diagnosis) is some(line) { io.print_error(line) }

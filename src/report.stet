@@ -1,6 +1,6 @@
 // What the program tells its user: the values, a line for each group that wasn't in perfect
 // health, and the exit code.
-import ./diagnosis { Diagnosis }
+import ./diagnosis { Diagnosis, Fate }
 import ./schema { Group }
 import ./voting { Choice, Condition, CopyId, Decision }
 
@@ -52,18 +52,16 @@ pub fn values(decision: Decision) -> Text {
   lines
 }
 
-pub fn interruption(decision: Decision, generation: u64) -> Text {
-  claim result.ends_with(
-    if decision.choice is :stored(record, _) and record.generation == generation {
-      "kept"
-    } else {
-      "dropped"
-    }
-  )
+pub fn interruption(group: Group, generation: u64, fate: Fate) -> Text {
+  claim result.ends_with("kept") == (fate is :kept)
+  claim result.ends_with("dropped") == (fate is :dropped)
 
-  is_used = decision.choice is :stored(record, _) and record.generation == generation
-  fate = if is_used { "its values are kept" } else { "its values are dropped" }
-  "{decision.group.name}: the update to generation {generation} was interrupted, and {fate}"
+  ending = match fate {
+    :kept => "its values are kept"
+    :dropped => "its values are dropped"
+  }
+
+  "{group.name}: the update to generation {generation} was interrupted, and {ending}"
 }
 
 // The line names the group, and says how its values were chosen.
