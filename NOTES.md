@@ -21,6 +21,8 @@
 ## Other rules
 - A group isn't repaired or updated while any of its copies is unreadable, since that one may have the
   latest update. To give up on a file, remove it, and the next boot makes it again.
+- While a copy is unreadable, an interrupted update is only called kept or dropped if the other two
+  agree. Otherwise the values may change once that copy can be read, and the report says so.
 - A missing or short file is blank. A link, a pipe or a folder in a file's place is unreadable, and so
   is a second name for another copy.
 - A group that has no stored values can only be set by giving all of its parameters. The others keep

@@ -59,9 +59,16 @@ fn torn_if_damaged(copies: Copies, id: CopyId) -> CopyId? {
 }
 
 // What becomes of an interrupted update's values.
-pub type Fate = kept | dropped
+pub type Fate = kept | dropped | undecided
 
 pub fn fate(decision: Decision, generation: u64) -> Fate {
+  claim if result is :undecided { decision.copies.has(:unreadable) }
+
+  // Only two good copies that agree are sure to win once the third can be read.
+  if decision.copies.has(:unreadable) and decision.choice is not :stored(_, :majority) {
+    return :undecided
+  }
+
   is_used = decision.choice is :stored(record, _) and record.generation == generation
   if is_used { :kept } else { :dropped }
 }
@@ -73,5 +80,5 @@ pub proof fn fate_is_final(now: Decision, later: Decision, generation: u64) {
     now.readings[id] is none or later.readings[id] == now.readings[id]
   }
 
-  claim fate(later, generation) == fate(now, generation)
+  claim fate(now, generation) is :undecided or fate(later, generation) == fate(now, generation)
 }

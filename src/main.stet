@@ -184,7 +184,7 @@ fn update_group(edit store: Store, group_name: Str, words: [Text]) -> Outcome {
   decision = voting.decide(group, store.read(group.slot))
   stored = with Medium = edit store { update.apply(decision, changes) }
   record = stored else {
-    io.print_error("params: the update failed, and the next boot will either finish it or undo it")
+    io.print_error("params: the update failed, and a later boot will either finish it or undo it")
     return Outcome { status: :disk_failed }
   }
 

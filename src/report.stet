@@ -59,6 +59,7 @@ pub fn interruption(group: Group, generation: u64, fate: Fate) -> Text {
   ending = match fate {
     :kept => "its values are kept"
     :dropped => "its values are dropped"
+    :undecided => "its fate depends on a copy that can't be read"
   }
 
   "{group.name}: the update to generation {generation} was interrupted, and {ending}"
