@@ -301,10 +301,13 @@ test "set reports each group that has its defaults, even if it then refuses" wit
   })
 }
 
+// More than the changes that an update makes to the disk.
+const max_changes = 40
+
 test "set exits with 4 if any file failed, and says whether it stored the values" with scenarios {
   with_store(() => {
     var has_stored_despite_failure = false, has_failed = false
-    for passing in 0..40 {
+    for passing in 0..max_changes {
       for id in 0..3 { put(id, gains(5, 50), radar(1, 0.5)) }
       main_host().edit_disk(fake => fake.failing_changes = [passing])
       result = run_command("store set gains kp=60 ki=-60")
@@ -404,6 +407,25 @@ test "an update isn't called kept while an unreadable copy could undo it" with s
     second = run_command("store boot")
     expect second.stdout == stored_values
     expect second.stderr.starts_with("{start} its values are dropped\n")
+  })
+}
+
+test "an update isn't called kept because older values have its generation" with scenarios {
+  with_store(() => {
+    // Renaming a parameter starts the generations again, so this update is also the first.
+    write_file("store/schema.json", schema_json.replace("bias", "offset"))
+    for passing in 0..max_changes {
+      main_host().edit_disk(fake => fake.failing_changes = [passing])
+      _ = run_command("store set radar offset=2")
+      if read_file_bytes("store/writing.json") is not none { break }
+    }
+
+    write_file("store/schema.json", schema_json)
+    booted = run_command("store boot")
+    expect booted.stdout == stored_values
+    expect booted.stderr.starts_with(
+      "radar: the update to generation 1 was interrupted, and its values are dropped\n"
+    )
   })
 }
 
