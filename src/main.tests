@@ -429,6 +429,48 @@ test "an update isn't called kept because older values have its generation" with
   })
 }
 
+// Returns each different note that a failure during this command can leave.
+fn notes_left_by(command: Str) -> List<List<u8>> {
+  var notes = List<List<u8>>()
+  for passing in 0..max_changes {
+    for id in 0..3 { put(id, gains(5, 50), radar(1, 0.5)) }
+    main_host().edit_disk(fake => fake.failing_changes = [passing])
+    _ = run_command(command)
+    main_host().edit_disk(fake => fake.failing_changes = [])
+    note = read_file_bytes("store/writing.json") else continue
+    notes.push_unique(note)
+    remove_file("store/writing.json")
+  }
+
+  notes
+}
+
+test "whatever the files hold, an update is called kept just if the store has its values"
+    with scenarios {
+  set_time_limit(120s)
+  with_store(() => {
+    notes = notes_left_by("store set gains kp=60 ki=-60")
+    expect notes.size == 3
+
+    // The update, and what a backup or another store could have that's more or less like it.
+    kinds = [gains(6, 60), gains(6, 61), gains(5, 60), gains(7, 60), blocks.blank()]
+    for note in notes {
+      for n in 0..kinds.size.pow(3) {
+        for id in 0..3 {
+          put(id, kinds[n / kinds.size.pow(id) % kinds.size], radar(1, 0.5))
+        }
+
+        write_file("store/writing.json", note)
+        booted = run_command("store boot")
+        fate = if every_file_has(gains(6, 60), radar(1, 0.5)) { "kept" } else { "dropped" }
+        expect booted.stderr.starts_with(
+          "gains: the update to generation 6 was interrupted, and its values are {fate}\n"
+        )
+      }
+    }
+  })
+}
+
 test "a torn copy and a corrupt one are told apart in the same report" with scenarios {
   with_store(() => {
     put(0, hit(gains(5, 50), 0), hit(radar(1, 0.5), 0))
