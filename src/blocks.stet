@@ -50,6 +50,8 @@ pub fn encode(record: Record) -> Block {
   block
 }
 
+pub fn checksum_of(record: Record) -> u64 { encode(record).load_le64(0) }
+
 // The block has a checksum that passes, and every part of the record is in the bytes that it
 // covers.
 pub spec fn holds(block: Block, record: Record) -> Bool {

@@ -71,8 +71,8 @@ fn survey(edit store: Store) -> List<Decision> {
   for group in copy store.groups {
     decision = voting.decide(group, store.read(group.slot))
     diagnosis = diagnose(group.slot, decision.copies, store.unfinished)
-    if diagnosis.interrupted_update is some(generation) {
-      io.print_error(report.interruption(group, generation, fate(decision, generation)))
+    if diagnosis.interrupted_update is some(cut) {
+      io.print_error(report.interruption(group, cut.generation, fate(decision, cut)))
     }
 
     if report.finding(decision, diagnosis) is some(line) { io.print_error(line) }

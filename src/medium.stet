@@ -6,8 +6,9 @@ import ./voting { CopyId }
 
 pub type Purpose = repair | update(generation: u64)
 
-// Which copy of which group is being written, and why.
-pub data Write { purpose: Purpose, id: CopyId, slot: Slot }
+// Which copy of which group is being written, and why. An update also has its record's checksum,
+// since other values may have the same generation.
+pub data Write { purpose: Purpose, id: CopyId, slot: Slot, checksum: u64? = none }
 Write is Json { is_saved = true }
 
 pub port Medium {

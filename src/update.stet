@@ -163,8 +163,9 @@ fn write(slot: Slot, record: Record) -> Bool {
       and every Medium.overwrite(_, _) returned outcome { outcome is :stored })
 
   block = blocks.encode(record)
+  checksum = blocks.checksum_of(record)
   for id in 0..3 {
-    target = Write { purpose: :update(record.generation), id, slot }
+    target = Write { purpose: :update(record.generation), id, slot, checksum }
     if Medium.overwrite(target, block) is not :stored { return false }
   }
 
