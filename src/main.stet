@@ -6,7 +6,7 @@ import io
 import json
 import ./diagnosis { diagnose, fate }
 import ./disk { Store }
-import ./medium { Medium }
+import ./medium { Medium, Write }
 import ./repair
 import ./report { Status }
 import ./schema
@@ -56,16 +56,32 @@ spec fn was_read(decision: Decision) -> Bool {
 claim before update.apply(_, _) { survey returned _ }
 claim before io.write_stdout(output) { output.is_empty() or survey returned _ }
 
-spec fn was_reported(decision: Decision) -> Bool {
-  decision.choice is :stored(_, :unanimous)
-    or any io.print_error(line) returned _ { report.is_finding(line, decision) }
+// The finding was printed whole, and goes by this group's own copies and the note that was read.
+spec fn was_reported(decision: Decision, note: Write?) -> Bool {
+  decision.choice is :stored(_, :unanimous) or any io.print_error(line) returned _ {
+    report.is_finding(line, decision)
+      and report.finding(decision, diagnose(decision.group.slot, decision.copies, note))
+        is some(finding)
+      and line == finding
+  }
+}
+
+spec fn fate_was_told(decision: Decision, note: Write?) -> Bool {
+  if diagnose(decision.group.slot, decision.copies, note).interrupted_update is some(cut) {
+    any io.print_error(line) returned _ {
+      line == report.interruption(decision.group, cut.generation, fate(decision, cut))
+    }
+  } else {
+    true
+  }
 }
 
 // Decides each group, in the schema's order, and reports any that isn't in perfect health.
 fn survey(edit store: Store) -> List<Decision> {
   claim result.size == store.groups.size and store.groups == old store.groups
   claim every i, decision in result { decision.group == store.groups[i] and was_read(decision) }
-  claim every decision in result { was_reported(decision) }
+  claim every decision in result { was_reported(decision, old store.unfinished) }
+  claim every decision in result { fate_was_told(decision, old store.unfinished) }
 
   var decisions = List<Decision>()
   for group in copy store.groups {
