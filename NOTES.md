@@ -2,12 +2,31 @@
 
 ## Open questions
 - **Should an update that reached only the first copy be kept?** Here it's undone. Two good copies
-  that agree always win, so that no single file, such as one from another store, can change a value.
-  The price is that restoring two files from one backup undoes later updates.
+  that agree always win, so that no single file, such as one from another store, can change a stored
+  value. The price is that restoring two files from one backup undoes later updates.
+- **Should repair overwrite newer copies that only the schema rules out?** Here it does. Say that a and
+  b have kp=4, c is an older backup, and kp's range is narrowed to 3. A boot reports a and b as out of
+  range, and overwrites them with c. Widening the range again doesn't bring kp=4 back. The alternative
+  is to leave such a group unrepaired, with one good copy.
+- **Should one good copy be trusted, with none to agree with it?** Here it is, and the boot reports
+  "no majority" but exits with 0 once it has repaired the others. So a file from another store gives its
+  values to a group that was never set. The alternative is an exit code of its own, or a store id.
+- **Should setting a lost group outrank whatever it had before?** Here its generations start again at
+  1. If that `set` is cut off after the first copy, a vote may rebuild the lost values, which are neither
+  the defaults nor the new ones. And an old backup of one file wins if another is then damaged. The
+  alternative is a counter or a clock outside the copies.
+- **Should a bad sector or a full disk stop the repair of other groups?** Here a full disk does, since
+  each write needs its note. So does a bad sector in the file that a note names, until that file is
+  removed, which loses any group whose last good copy it has. Values are still printed, with exit code 4.
+  The alternative is to write without a note, or past a file that's in doubt.
+- **Should a run wait for ever for its turn?** Here it does, and the report is printed during a turn.
+  So a long report in a pipe that nobody reads, as with `check 2>&1 | less`, holds up a boot. The
+  alternative is a time limit, after which a boot prints values without repairing.
 - **Should defaults be written to the copies?** Here they never are. A lost group is reported at
   every startup until someone sets it, and its damaged copies stay as evidence.
 - **Where do the groups, ranges and defaults come from?** Here from schema.json, which stands in for
-  a table in the lander's ROM. There's one copy of it, with no checksum.
+  a table in the lander's ROM. There's one copy of it, with no checksum, and without it a boot prints
+  no values.
 
 ## Rules that must always hold
 1. Related parameters always come from one update, and are within their allowed ranges.
@@ -31,10 +50,12 @@
   starts again at 1.
 - Renaming a group, changing its slot, or renaming, adding, removing or reordering its parameters
   returns it to its defaults. So does a range that excludes a stored value. Undoing that edit brings
-  the values back, unless the slot has been set since.
+  the values back, unless the slot has been set since, or repaired from a copy that suited the edit.
 - After a write that failed or was cut off, that file is saved again whole, with the same bytes, before
   anything else is written. If that fails too, nothing more is written. Every write needs a little
   free space, for its note.
+- A note has no checksum of its own. If it's damaged or lost, the report may be wrong about an
+  interruption, but no value changes.
 - A torn copy is reported as torn until the note is removed or replaced. If it's still there after
   that, as when a group's first update was dropped, it's usually reported as corrupt.
 - The padding after a group's values isn't checked or repaired.

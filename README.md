@@ -60,7 +60,8 @@ Without that note, the generations can still show an interrupted update. It has 
 
 ## What's proved
 These are about the blocks that were read, and the writes and prints that are asked of the system.
-They suppose that memory doesn't run out.
+They suppose that memory doesn't run out. What's said of a cut supposes that the copies stay readable,
+and that nothing else damages them.
 
 **Choosing**
 - A group's stored values all come from one block whose checksum passes, even if it was rebuilt.
@@ -91,18 +92,21 @@ that weren't there before.
   all good and alike. The line says truly whether it was outvoted, rebuilt, decided by generation or
   returned to its defaults, and which copies were good. The copy that a note names is never called
   corrupt.
+- An update that a note names is reported as interrupted. If its values are called kept or dropped,
+  that stays true whatever an unreadable copy turns out to hold.
 - `set` says that it stored the values just if all three writes succeeded. It exits with 4 if one
-  didn't, or if any failure of a file was recorded.
+  didn't, or if any failure of a file was recorded, even if the update was refused.
 
 No index or arithmetic in the program's own code can fail.
 
 ## What's only tested
 - That the system does as it's asked: that a sync or a rename lasts, and that runs take turns.
-- Reading a block for the vote, and recording each failure of a file.
+- Reading a block for the vote, writing and reading what a note says, and recording each failure of a
+  file.
 - Which files a note or a failed write puts in doubt, and that those are saved again before any other
-  write. Also that rebuilt groups are repaired last.
+  write. Also which kind of bad copy is weakest, and that rebuilt groups are repaired last.
 - That a group's first update is all or nothing, and that an interruption is told from corruption
-  after a real cut.
+  after a real cut. Also that the values which are called kept are the interrupted update's own.
 - How a value's digits are read and printed, the rest of the report's wording, and the exit codes of
   `boot` and `check` other than 3.
 - That a valid `set` is accepted, that a bad schema is refused, and that the layout word changes with
