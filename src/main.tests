@@ -602,6 +602,23 @@ test "editing the schema never puts a value under the wrong name, or erases it" 
   })
 }
 
+fn limit_kp(max: Int) {
+  write_file("store/schema.json", schema_json.replace(`: 0, "max": 100`, `: 0, "max": ` + "{max}"))
+}
+
+test "a range that's narrowed by mistake doesn't cost the latest values" with scenarios {
+  with_store(() => {
+    backup = files()[2] else panic("the store has three files")
+    expect run_command("store set gains kp=60 ki=-60").exit_code == 0
+    write_file(path_of(2), backup)
+
+    limit_kp(55)
+    expect run_command("store boot").stdout == stored_values
+    limit_kp(100)
+    expect run_command("store boot").stdout == updated_values
+  })
+}
+
 test "values that can't be printed have their own exit code" with scenarios {
   with_store(() => {
     process = scenarios.start_command("store boot")
