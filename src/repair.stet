@@ -99,6 +99,16 @@ spec fn is_safe_to_stop(
   }
 }
 
+// Overwriting this copy would lose values that only a range rules out, though they're newer than
+// the chosen ones and no two good copies outvote them.
+spec fn would_lose_newer_values(decision: Decision, id: CopyId) -> Bool {
+  decision.copies[id] is :out_of_range(had) and match decision.choice {
+    :stored(chosen, _) =>
+      had.generation > chosen.generation and decision.copies.count_of(:good(chosen)) < 2
+    :defaults => true
+  }
+}
+
 // Writes the chosen record to each copy that lacks it, and returns those that were repaired. A
 // failure doesn't stop the others from being tried.
 pub fn repair(decision: Decision) -> List<CopyId> {
@@ -109,6 +119,8 @@ pub fn repair(decision: Decision) -> List<CopyId> {
     any spread(_, _) returned repaired { result == repaired }
   }
 
+  claim before Medium.overwrite(write, _) { not would_lose_newer_values(decision, write.id) }
+  claim before Medium.replace(write, _) { not would_lose_newer_values(decision, write.id) }
   claim never uses Medium except [spread]
 
   :stored(chosen, _) = decision.choice else return []

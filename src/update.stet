@@ -86,6 +86,11 @@ pub fn apply(decision: Decision, changes: [Value?]) -> Record? {
     }
   }
 
+  // A copy that only a range rules out is only overwritten if the whole group is given.
+  claim before write(_, _) {
+    if decision.copies.any(each => each is :out_of_range(_)) { not changes.has(none) }
+  }
+
   claim if succeeds and result is some(record) { write(record: record) returned true }
   claim if succeeds and result is none { write returned false }
   claim if fails { write never called }

@@ -47,6 +47,12 @@ pub type Decision {
     }
   }
 
+  claim every id, condition in @copies {
+    every record: Record {
+      (condition == :out_of_range(record)) == has_out_of_range(@group, @readings[id], record)
+    }
+  }
+
   // Stored values all come from one block, whose checksum passes, and are in range. That block is
   // the bitwise vote if the group is called rebuilt, and otherwise one of the copies.
   claim if @choice is :stored(record, basis) {
@@ -117,6 +123,14 @@ pub spec fn has(group: Group, reading: Block?, record: Record) -> Bool {
   reading is some(block) and is_good(group, block, record)
 }
 
+// Only the ranges keep this copy from being good, so a wider one would bring its values back.
+spec fn has_out_of_range(group: Group, reading: Block?, record: Record) -> Bool {
+  reading is some(block)
+    and blocks.holds(block, record)
+    and record.layout == blocks.layout_of(group)
+    and not group.allows(record.values)
+}
+
 spec fn vote_gives(group: Group, readings: Readings, record: Record) -> Bool {
   readings is [some(a), some(b), some(c)] and is_good(group, blocks.vote(a, b, c), record)
 }
@@ -125,6 +139,10 @@ fn assess(group: Group, reading: Block?) -> Condition {
   claim if result is :good(record) { reading is some(block) and is_good(group, block, record) }
   claim every record: Record {
     if reading is some(block) and is_good(group, block, record) { result == :good(record) }
+  }
+
+  claim every record: Record {
+    (result == :out_of_range(record)) == has_out_of_range(group, reading, record)
   }
 
   block = reading else return :unreadable
