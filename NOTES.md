@@ -4,10 +4,6 @@
 - **Should an update that reached only the first copy be kept?** Here it's undone. Two good copies
   that agree always win, so that no single file, such as one from another store, can change a stored
   value. The price is that restoring two files from one backup undoes later updates.
-- **Should repair overwrite newer copies that only the schema rules out?** Here it does. Say that a and
-  b have kp=4, c is an older backup, and kp's range is narrowed to 3. A boot reports a and b as out of
-  range, and overwrites them with c. Widening the range again doesn't bring kp=4 back. The alternative
-  is to leave such a group unrepaired, with one good copy.
 - **Should one good copy be trusted, with none to agree with it?** Here it is, and the boot reports
   "no majority" but exits with 0 once it has repaired the others. So a file from another store gives its
   values to a group that was never set. The alternative is an exit code of its own, or a store id.
@@ -36,6 +32,8 @@
 4. A group rebuilt by bitwise voting is accepted only if its checksum passes.
 5. Repair starts with the weakest copy, and never overwrites the last good copy of a group.
 6. Any use of defaults is reported.
+7. An out-of-range copy that's newer than the chosen values is only overwritten if two good copies
+   outvote it, or if I set that whole group.
 
 ## Other rules
 - A group isn't repaired or updated while any of its copies is unreadable, since that one may have the
@@ -51,6 +49,7 @@
 - Renaming a group, changing its slot, or renaming, adding, removing or reordering its parameters
   returns it to its defaults. So does a range that excludes a stored value. Undoing that edit brings
   the values back, unless the slot has been set since, or repaired from a copy that suited the edit.
+  If that copy was older, and only a range was edited, it takes two such copies to cause a repair.
 - After a write that failed or was cut off, that file is saved again whole, with the same bytes, before
   anything else is written. If that fails too, nothing more is written. Every write needs a little
   free space, for its note.

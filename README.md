@@ -33,7 +33,7 @@ Values go to standard output, and the report to standard error. Runs take turns 
 | Exit code | Meaning |
 |-|-|
 | 0 | All is well, or has been repaired |
-| 1 | `check` found something to repair, or `set` was refused |
+| 1 | `check` found something to repair, `boot` left a group held, or `set` was refused |
 | 2 | The command line, the folder or the schema can't be used |
 | 3 | `boot` or `check` used defaults. This comes before 1 and 4 |
 | 4 | A file couldn't be read or written. Values are still printed. `set` says whether it stored them. This comes before 1 |
@@ -54,6 +54,12 @@ A copy is *good* if its checksum passes, it has the schema's parameters, and all
 Repair goes from blank copies through corrupt and out-of-range ones to the oldest good ones, and
 writes only that group's block, in place. A rebuilt group has no copy to spare, so its first is
 written by replacing a file. That relies on an atomic rename, which FAT doesn't have.
+
+A group is **held** if it has stored values, no two good copies agree, and an out-of-range copy has a
+higher generation than the chosen values. The range may be the mistake, so none of its three blocks is
+repaired, and widening the range brings the newer values back. The report adds a line such as:
+
+    descent: not repaired, since generation 2 is newer but out of range
 
 Each write is noted first in FOLDER/writing.json, which is how a torn copy is told from a corrupt one.
 Without that note, the generations can still show an interrupted update. It has no say in the vote.

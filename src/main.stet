@@ -92,6 +92,7 @@ fn survey(edit store: Store) -> List<Decision> {
     }
 
     if report.finding(decision, diagnosis) is some(line) { io.print_error(line) }
+    if decision.held_by() is some(generation) { io.print_error(report.hold(group, generation)) }
     decisions.push(decision)
   }
 
@@ -104,7 +105,7 @@ fn repair_all(edit store: Store, decisions: [Decision]) {
   }
 
   // Rebuilt groups go last. Their repair replaces a whole file, which by then shouldn't have the
-  // last good copy of any other group.
+  // last good copy of any other group, unless that one is held.
   for decision in decisions.sorted_by(each => each.choice is :stored(_, :rebuilt)) {
     repaired = with Medium = edit store { repair.repair(decision) }
     if not repaired.is_empty() { io.print_error(report.repairs(decision.group, repaired)) }

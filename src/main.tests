@@ -619,6 +619,78 @@ test "a range that's narrowed by mistake doesn't cost the latest values" with sc
   })
 }
 
+const hold_line: Str = "gains: not repaired, since generation 7 is newer but out of range\n"
+
+// Ways for `gains` to be held by generation 7, while `stored_values` are chosen.
+type Hold = two_newer | first_is_chosen | with_blank | with_corrupt | with_older | tied | rebuilt
+
+fn blocks_of(hold: Hold) -> [Block; 3] {
+  chosen = gains(5, 50)
+  newer = gains(7, 102)
+  match hold {
+    :two_newer => [newer, newer, chosen]
+    :first_is_chosen => [chosen, newer, gains(6, 101)]
+    :with_blank => [newer, chosen, blocks.blank()]
+    :with_corrupt => [chosen, hit(newer, 0), newer]
+    :with_older => [gains(4, 40), chosen, newer]
+    :tied => [newer, chosen, gains(5, 51)]
+    :rebuilt => [hit(chosen, 0), hit(chosen, 1), newer]
+  }
+}
+
+fn put_held(hold: Hold) {
+  for id, block in blocks_of(hold) { put(id, block, radar(1, 0.5)) }
+}
+
+test "every command reports a held group, and repairs only the others" with scenarios {
+  with_store(() => {
+    for id, block in blocks_of(:with_corrupt) {
+      put(id, block, if id == 1 { blocks.blank() } else { radar(1, 0.5) })
+    }
+
+    report = "gains: no majority, using the newest good copy, generation 5 "
+      + "(a: good, b: corrupt, c: out of range)\n{hold_line}"
+      + "radar: one copy outvoted, using generation 1 (a: good, b: blank, c: good)\n"
+    repaired = "{report}radar: repaired b\n"
+    expect run_command("store check")
+      == CommandResult { exit_code: 1, stdout: stored_values, stderr: report }
+    if each(true, false) {
+      expect run_command("store boot")
+        == CommandResult { exit_code: 1, stdout: stored_values, stderr: repaired }
+    } else {
+      expect run_command("store set radar bias=2")
+        == CommandResult { stdout: "radar: stored generation 2\n", stderr: repaired }
+    }
+  })
+}
+
+test "a held group's blocks outlast a repair that replaces their files" with scenarios {
+  with_store(() => {
+    held = blocks_of(each(Hold.all))
+    for id in 0..3 { put(id, held[id], hit(radar(1, 0.5), id)) }
+    write_file("store/writing.json", "damaged")
+    expect run_command(each("store boot", "store set radar bias=2")).stderr.contains(hold_line)
+    for id, file in files() {
+      expect file is some(bytes) and bytes[..block_size] == held[id]
+    }
+
+    expect not run_command("store check").stderr.contains("radar")
+  })
+}
+
+test "defaults and failed files come before a held group in boot's exit code" with scenarios {
+  with_store(() => {
+    put_held(:with_blank)
+    main_host().edit_disk(fake => fake.denied = [path_of(2)])
+    unreadable = run_command("store boot")
+    expect unreadable.exit_code == 4 and unreadable.stderr.contains(hold_line)
+
+    main_host().edit_disk(fake => fake.denied = [])
+    write_file("store/schema.json", schema_json.replace("bias", "offset"))
+    expect run_command("store boot").exit_code == 3
+  })
+}
+
 test "values that can't be printed have their own exit code" with scenarios {
   with_store(() => {
     process = scenarios.start_command("store boot")

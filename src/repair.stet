@@ -112,11 +112,13 @@ spec fn would_lose_newer_values(decision: Decision, id: CopyId) -> Bool {
 // Writes the chosen record to each copy that lacks it, and returns those that were repaired. A
 // failure doesn't stop the others from being tried.
 pub fn repair(decision: Decision) -> List<CopyId> {
-  // Nothing is written for a group that has its defaults.
+  // Nothing is written for a group that has its defaults, or is held.
   claim before spread(given, _) { given == decision }
   claim spread.calls.size <= 1
-  claim if decision.choice is :stored(_, _) {
+  claim if decision.choice is :stored(_, _) and decision.held_by() is none {
     any spread(_, _) returned repaired { result == repaired }
+  } else {
+    spread never called
   }
 
   claim before Medium.overwrite(write, _) { not would_lose_newer_values(decision, write.id) }
@@ -124,6 +126,7 @@ pub fn repair(decision: Decision) -> List<CopyId> {
   claim never uses Medium except [spread]
 
   :stored(chosen, _) = decision.choice else return []
+  if decision.held_by() is not none { return [] }
   spread(decision, chosen)
 }
 

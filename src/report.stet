@@ -18,11 +18,13 @@ pub fn status(decisions: [Decision], has_disk_failed: Bool, is_repaired: Bool) -
   claim (result.exit_code == 4) == (has_disk_failed and result.exit_code != 3)
   claim (result.exit_code == 0)
     == (not has_disk_failed and every decision in decisions {
-      decision.choice is :stored(_, basis) and (is_repaired or basis is :unanimous)
+      decision.choice is :stored(_, basis)
+        and (basis is :unanimous or (is_repaired and decision.held_by() is none))
     })
 
   if decisions.any(decision => decision.choice is :defaults) { return :used_defaults }
   if has_disk_failed { return :disk_failed }
+  if decisions.any(decision => decision.held_by() is not none) { return :needs_repair }
   is_sound = decisions.all(decision => decision.choice is :stored(_, :unanimous))
   if is_sound or is_repaired { :healthy } else { :needs_repair }
 }
@@ -132,6 +134,10 @@ fn describe(condition: Condition, choice: Choice, is_torn: Bool) -> Text {
       else => "generation {record.generation}"
     }
   }
+}
+
+pub fn hold(group: Group, generation: u64) -> Text {
+  "{group.name}: not repaired, since generation {generation} is newer but out of range"
 }
 
 pub fn repairs(group: Group, repaired: [CopyId]) -> Text {

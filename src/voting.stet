@@ -207,6 +207,33 @@ pub fn Decision.values(self) -> List<Value> {
   }
 }
 
+// A group is held if no two good copies agree, and a copy that's out of range is newer than the
+// chosen record. The range may be what's wrong, so the copies are kept as they are. Returns the
+// highest such generation, or none if the group isn't held.
+pub fn Decision.held_by(self) -> u64? {
+  claim (result is not none)
+    == (@choice is :stored(chosen, _) and none_agree(@copies) and any condition in @copies {
+      condition is :out_of_range(had) and had.generation > chosen.generation
+    })
+
+  claim if result is some(generation) {
+    (any condition in @copies {
+      condition is :out_of_range(had) and had.generation == generation
+    })
+      and every condition in @copies {
+        if condition is :good(had) | :out_of_range(had) { had.generation <= generation }
+      }
+  }
+
+  :stored(chosen, :newest | :tie | :rebuilt) = @choice else return none
+  var latest = chosen.generation
+  for condition in @copies {
+    if condition is :out_of_range(had) { latest = max(latest, had.generation) }
+  }
+
+  if latest > chosen.generation { latest } else { none }
+}
+
 // Whatever the files hold, no value that's used is out of its range.
 pub proof fn stays_in_range(group: Group, readings: Readings) {
   claim decide(group, readings).values().size == group.parameters.size

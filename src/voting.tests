@@ -47,6 +47,26 @@ test "a vote among different updates doesn't mix them" {
   expect choice_of(hit(stored(1, 11), 0), hit(stored(2, 22), 1), hit(stored(4, 47), 2)) == :defaults
 }
 
+fn held_by(a: Block?, b: Block?, c: Block?) -> u64? { decide(gains(), [a, b, c]).held_by() }
+
+test "a group is held by its newest copy that's out of range" {
+  chosen = stored(5, 50)
+  expect held_by(stored(6, 101), stored(6, 101), chosen) == 6
+  expect held_by(stored(6, 101), chosen, stored(u64.max_value(), 101)) == u64.max_value()
+  expect held_by(stored(5, 51), chosen, stored(6, 101)) == 6
+  expect held_by(none, chosen, stored(6, 101)) == 6
+  expect held_by(hit(chosen, 0), hit(chosen, 1), stored(6, 102)) == 6
+}
+
+test "a group isn't held by a copy that's outvoted, no newer or for other parameters" {
+  chosen = stored(5, 50)
+  other_layout = blocks.encode(Record { ..record(6, 101), layout: 1 })
+  expect held_by(stored(6, 101), chosen, chosen) is none
+  expect held_by(stored(5, 101), stored(4, 101), chosen) is none
+  expect held_by(other_layout, other_layout, chosen) is none
+  expect held_by(stored(6, 101), stored(7, 101), blocks.blank()) is none
+}
+
 test "a rebuilt group beats a good copy only if it's newer" {
   // The vote needs the third copy to be right about the flipped bits, and both values are even.
   expect choice_of(hit(stored(6, 60), 0), hit(stored(6, 60), 1), stored(5, 50))
