@@ -27,8 +27,8 @@
 ## Rules that must always hold
 1. Related parameters always come from one update, and are within their allowed ranges.
 2. Whatever happens to one file, I get the values that I stored.
-3. If an update is interrupted, I get the old values or the new ones. If it said that it was stored,
-   I get the new ones.
+3. If an update is interrupted, I get the old values or the new ones, in a held group too. If it said
+   that it was stored, I get the new ones.
 4. A group rebuilt by bitwise voting is accepted only if its checksum passes.
 5. Repair starts with the weakest copy, and never overwrites the last good copy of a group.
 6. Any use of defaults is reported.
@@ -42,8 +42,11 @@
   agree. Otherwise the values may change once that copy can be read, and the report says so.
 - A missing or short file is blank. A link, a pipe or a folder in a file's place is unreadable, and so
   is a second name for another copy.
-- A group that has no stored values can only be set by giving all of its parameters. The others keep
-  any value that `set` doesn't name.
+- A group that has no stored values can only be set by giving all of its parameters. One that's
+  neither lost nor held keeps any value that `set` doesn't name.
+- A `set` of a whole held group reports the hold, and then the repair that lifts it. If it fails or is
+  cut off after that repair has begun, the newer out-of-range values may be gone, with none stored in
+  their place. If a copy is unreadable, or no generation is left, it's refused before that.
 - Every update adds a generation, even if it changes no value. If a group's copies are all lost, it
   starts again at 1.
 - Renaming a group, changing its slot, or renaming, adding, removing or reordering its parameters

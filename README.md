@@ -61,6 +61,9 @@ repaired, and widening the range brings the newer values back. The report adds a
 
     descent: not repaired, since generation 2 is newer but out of range
 
+To give up the newer values, `set` every parameter of that group. That repairs it, and then stores the
+generation after the one in that line. A `set` of only some of them is refused.
+
 Each write is noted first in FOLDER/writing.json, which is how a torn copy is told from a corrupt one.
 Without that note, the generations can still show an interrupted update. It has no say in the vote.
 

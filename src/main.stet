@@ -31,9 +31,17 @@ Options is cli.Cli { folder as "FOLDER", command as "COMMAND" }
 
 // Copies are only written by a repair or an update, and each of those goes by a decision on what
 // this run read from that group's own slot.
-claim never uses Medium except [repair.repair, update.apply]
+claim never uses Medium except [repair.repair, repair.lift_hold, update.apply]
 claim before repair.repair(decision) { was_read(decision) }
-claim before update.apply(decision, _) { was_read(decision) }
+claim before repair.lift_hold(decision) { was_read(decision) }
+claim before update.apply(decision, _, _) { was_read(decision) }
+
+// A held group's copies are only given up for an update that has every one of its parameters.
+claim before repair.lift_hold(decision) {
+  any update.parse_changes(group, _) returned changes {
+    group == decision.group and not changes.has(none)
+  }
+}
 
 // These have their own claims about what they write, or else touch only the note.
 claim never uses files except [
@@ -53,7 +61,7 @@ spec fn was_read(decision: Decision) -> Bool {
 }
 
 // No command updates a group or prints its output until every group has been reported on.
-claim before update.apply(_, _) { survey returned _ }
+claim before update.apply(_, _, _) { survey returned _ }
 claim before io.write_stdout(output) { output.is_empty() or survey returned _ }
 
 // The finding was printed whole, and goes by this group's own copies and the note that was read.
@@ -172,16 +180,23 @@ fn set(edit store: Store, group_name: Str, words: [Text]) -> Outcome {
 
 fn update_group(edit store: Store, group_name: Str, words: [Text]) -> Outcome {
   // The group that's updated is the one that was named, and its changes are those that were given.
-  claim before update.apply(decision, changes) {
+  claim before update.apply(decision, changes, _) {
     decision.group.name == group_name and any update.parse_changes(group, given) returned parsed {
       group == decision.group and given == words and parsed == changes
     }
   }
 
+  // No other group's hold is lifted, and the update is told of the hold that the survey found.
+  claim before repair.lift_hold(decision) { decision.group.name == group_name }
+  claim before update.apply(decision, _, held_by) {
+    last survey(_) returned surveyed
+      and any found in surveyed { found.group == decision.group and found.held_by() == held_by }
+  }
+
   // It says that it stored the values just if all three copies have them, and only exits with 0 if
   // no file has failed either.
   claim if succeeds {
-    last update.apply(_, _) returned stored
+    last update.apply(_, _, _) returned stored
       and if stored is some(record) {
         result.output == "{group_name}: stored generation {record.generation}\n"
           and last Store.finish_writing(finished) returned _
@@ -191,15 +206,24 @@ fn update_group(edit store: Store, group_name: Str, words: [Text]) -> Outcome {
       }
   }
 
-  group = store.groups.first_where(each => each.name == group_name)
+  at = store.groups.find_where(each => each.name == group_name)
     else fail Refusal.unknown_group(group_name)
+  group = store.groups[at]
   changes = update.parse_changes(group, words)
   decisions = survey(edit store)
   repair_all(edit store, decisions)
 
+  // An update is only safe to cut off if it starts from copies that agree.
+  held_by = decisions[at].held_by()
+  if held_by is some(generation) {
+    update.check_held(generation, changes)
+    repaired = with Medium = edit store { repair.lift_hold(decisions[at]) }
+    if not repaired.is_empty() { io.print_error(report.repairs(group, repaired)) }
+  }
+
   // The copies are read again, to see what the repair really left.
   decision = voting.decide(group, store.read(group.slot))
-  stored = with Medium = edit store { update.apply(decision, changes) }
+  stored = with Medium = edit store { update.apply(decision, changes, held_by) }
   record = stored else {
     io.print_error("params: the update failed, and a later boot will either finish it or undo it")
     return Outcome { status: :disk_failed }

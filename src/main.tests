@@ -691,6 +691,68 @@ test "defaults and failed files come before a held group in boot's exit code" wi
   })
 }
 
+test "set of a held group's every parameter outranks all that its copies had" with scenarios {
+  with_store(() => {
+    put_held(each(Hold.all))
+    result = run_command("store set gains kp=60 ki=-60")
+    expect result.exit_code == 0 and result.stdout == "gains: stored generation 8\n"
+    expect result.stderr.contains(hold_line)
+    power_loss()
+    expect every_file_has(gains(8, 60), radar(1, 0.5))
+    expect run_command("store check") == CommandResult { stdout: updated_values }
+  })
+}
+
+test "set of part of a held group is refused, and changes nothing" with scenarios {
+  with_store(() => {
+    put_held(each(Hold.all))
+    before = files()
+    refusal =
+      "the group has newer values that are out of range, so give every one of its parameters"
+    result = run_command("store set gains kp=60")
+    expect result.exit_code == 1 and result.stdout == ""
+    expect result.stderr.ends_with("{hold_line}params: not updated: {refusal}\n")
+    expect files() == before
+  })
+}
+
+test "a held group is kept if a copy can't be read, or there's no generation left" with scenarios {
+  with_store(() => {
+    put_held(:with_blank)
+    is_unreadable = each(true, false)
+    if not is_unreadable { put(0, gains(u64.max_value(), 101), radar(1, 0.5)) }
+    before = files()
+    main_host().edit_disk(fake => fake.denied = if is_unreadable { [path_of(2)] } else { [] })
+    result = run_command("store set gains kp=60 ki=-60")
+    main_host().edit_disk(fake => fake.denied = [])
+    expect result.exit_code == if is_unreadable { 4 } else { 1 }
+    expect result.stdout == "" and files() == before
+  })
+}
+
+test "set of one held group leaves another held" with scenarios {
+  with_store(() => {
+    radars = [radar(2, 11), radar(1, 0.5), blocks.blank()]
+    for id, block in blocks_of(:two_newer) { put(id, block, radars[id]) }
+    expect run_command("store set gains kp=60 ki=-60").exit_code == 0
+    for id, file in files() { expect file == gains(8, 60) + radars[id] }
+  })
+}
+
+test "whatever fails in setting a held group, the values are the old ones or the new ones"
+    with scenarios {
+  set_time_limit(120s)
+  with_store(() => {
+    put_held(each(Hold.all))
+    main_host().edit_disk(fake => fake.garbles_torn_writes = true)
+    update = simulate(() => run_command("store set gains kp=60 ki=-60"))
+    booted = run_command("store boot")
+    expect booted.exit_code == if booted.stderr.contains("not repaired") { 1 } else { 0 }
+    expect (booted.stdout == updated_values and every_file_has(gains(8, 60), radar(1, 0.5)))
+      or (booted.stdout == stored_values and update.stdout == "")
+  })
+}
+
 test "values that can't be printed have their own exit code" with scenarios {
   with_store(() => {
     process = scenarios.start_command("store boot")

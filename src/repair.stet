@@ -130,6 +130,17 @@ pub fn repair(decision: Decision) -> List<CopyId> {
   spread(decision, chosen)
 }
 
+// Repairs a group even though it's held. This loses its newer values, so it's only for an update
+// that replaces them all.
+pub fn lift_hold(decision: Decision) -> List<CopyId> {
+  claim before spread(given, _) { given == decision }
+  claim spread.calls.size <= 1
+  claim never uses Medium except [spread]
+
+  :stored(chosen, _) = decision.choice else return []
+  spread(decision, chosen)
+}
+
 fn spread(decision: Decision, chosen: Record) -> List<CopyId> {
   proved require decision.choice is :stored(record, _) and record == chosen
 

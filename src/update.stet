@@ -11,6 +11,7 @@ pub type Refusal =
   | repeated(Text)
   | out_of_range(name: Text, min: Value, max: Value)
   | needs_every_value
+  | held
   | not_repaired
   | no_generations_left
 
@@ -24,6 +25,8 @@ Refusal is Shown {
       :out_of_range(name, min, max) =>
         "the range of {name} is from {schema.value_text(min)} to {schema.value_text(max)}"
       :needs_every_value => "the group has no stored values, so give every one of its parameters"
+      :held =>
+        "the group has newer values that are out of range, so give every one of its parameters"
       :not_repaired => "a copy of the group couldn't be read or repaired"
       :no_generations_left => "the group's generation can't go any higher"
     }
@@ -74,15 +77,24 @@ pub fn parse_changes(group: Group, words: [Text]) -> List<Value?> {
   changes
 }
 
+// Refuses an update of a held group, if it's going to be refused, before any copy is given up.
+pub fn check_held(held_by: u64, changes: [Value?]) {
+  claim fails == (changes.has(none) or held_by == u64.max_value())
+
+  if changes.has(none) { fail Refusal.held }
+  if held_by == u64.max_value() { fail Refusal.no_generations_left }
+}
+
 // Returns the record that all three copies now have, or none if a write failed. `decision` has to
-// be of the copies as they are after repair.
-pub fn apply(decision: Decision, changes: [Value?]) -> Record? {
+// be of the copies as they are after repair. `held_by` is the generation that held the group before
+// that, if any did.
+pub fn apply(decision: Decision, changes: [Value?], held_by: u64?) -> Record? {
   require changes.size == decision.group.parameters.size
 
   // The record that follows from this decision is written to this decision's slot.
   claim before write(slot, record) {
-    slot == decision.group.slot and any next_record(from, given) returned next {
-      from == decision and given == changes and next == record
+    slot == decision.group.slot and any next_record(from, given, held) returned next {
+      from == decision and given == changes and held == held_by and next == record
     }
   }
 
@@ -97,11 +109,11 @@ pub fn apply(decision: Decision, changes: [Value?]) -> Record? {
   claim write.calls.size <= 1
   claim never uses Medium except [write]
 
-  record = next_record(decision, changes)
+  record = next_record(decision, changes, held_by)
   if write(decision.group.slot, record) { record } else { none }
 }
 
-fn next_record(decision: Decision, changes: [Value?]) -> Record {
+fn next_record(decision: Decision, changes: [Value?], held_by: u64?) -> Record {
   require changes.size == decision.group.parameters.size
 
   // Each value is the one that was asked for, or else the stored one. So a default never slips
@@ -130,6 +142,9 @@ fn next_record(decision: Decision, changes: [Value?]) -> Record {
     }
   }
 
+  // It also outranks the copies that held the group, in case one comes back from a backup.
+  claim if succeeds and held_by is some(newer) { newer < result.generation }
+
   if decision.copies.has(:unreadable) { fail Refusal.not_repaired }
   current: List<Value> = match decision.choice {
     :stored(record, :unanimous) => record.values
@@ -143,7 +158,7 @@ fn next_record(decision: Decision, changes: [Value?]) -> Record {
   }
 
   // A wider range could make an out-of-range copy good again, so its generation counts too.
-  var latest: u64 = 0
+  var latest = held_by else 0
   for condition in decision.copies {
     if condition is :good(had) | :out_of_range(had) { latest = max(latest, had.generation) }
   }

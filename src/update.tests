@@ -6,7 +6,7 @@ fn changes_from(line: Str) -> List<Value?> {
 }
 
 fn next_after(a: Block?, b: Block?, c: Block?, line: Str) -> Record {
-  next_record(voting.decide(gains(), [a, b, c]), changes_from(line))
+  next_record(voting.decide(gains(), [a, b, c]), changes_from(line), held_by: none)
 }
 
 test "changes are checked against the schema" {
