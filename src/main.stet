@@ -142,6 +142,13 @@ fn outcome_of(store: Store, decisions: [Decision], is_repaired: Bool) -> Outcome
 
 fn check(path: Path) -> Outcome {
   claim never uses files except [files.read, io.Folder.lock]
+
+  // It has the lock until it returns, so it mustn't print anything, or a slow reader would hold up
+  // other runs.
+  claim never uses Stderr
+  claim never uses Stdout
+  claim never uses Console
+  claim never uses Log except [io.Folder.lock]
   claim if succeeds { tells_the_survey(result) }
 
   var store = disk.open_to_read(path)
