@@ -15,9 +15,6 @@
   each write needs its note. So does a bad sector in the file that a note names, until that file is
   removed, which loses any group whose last good copy it has. Values are still printed, with exit code 4.
   The alternative is to write without a note, or past a file that's in doubt.
-- **Should a run wait for ever for its turn?** Here it does, and the report is printed during a turn.
-  So a long report in a pipe that nobody reads, as with `check 2>&1 | less`, holds up a boot. The
-  alternative is a time limit, after which a boot prints values without repairing.
 - **Should defaults be written to the copies?** Here they never are. A lost group is reported at
   every startup until someone sets it, and its damaged copies stay as evidence.
 - **Where do the groups, ranges and defaults come from?** Here from schema.json, which stands in for
@@ -34,8 +31,11 @@
 6. Any use of defaults is reported.
 7. An out-of-range copy that's newer than the chosen values is only overwritten if two good copies
    outvote it, or if I set that whole group.
+8. Reading a `check` slowly holds nobody up.
 
 ## Other rules
+- A run waits for its turn with no time limit. So a `boot` or a `set` whose report isn't being read can
+  hold up the others.
 - A group isn't repaired or updated while any of its copies is unreadable, since that one may have the
   latest update. To give up on a file, remove it, and the next boot makes it again.
 - While a copy is unreadable, an interrupted update is only called kept or dropped if the other two

@@ -29,6 +29,8 @@ Build it with `stet release -o out/params`. Then, with out/ on your PATH:
 | `set GROUP NAME=VALUE...` | Repairs as `boot` does, and then writes one group to a.params, b.params and c.params in turn |
 
 Values go to standard output, and the report to standard error. Runs take turns by locking the folder.
+`check` prints nothing until its turn is over, so a slow reader holds nobody up. `boot` and `set` report
+before they write, during their turn.
 
 | Exit code | Meaning |
 |-|-|

@@ -19,6 +19,7 @@ pub type Store {
   lock: io.Lock,                // held until the Store is dropped
   doubtful: List<CopyId> = [],  // files whose last write may read back without being on the disk
   has_note: Bool = false,
+  unreported: List<Text> = [],  // lines about problems, which are still to be printed
   pub readonly groups: List<Group>,
   pub readonly unfinished: Write? = none,    // what an earlier run's note said
   pub readonly problems: Set<Text> = Set(),  // each way in which a file has failed in this run
@@ -28,7 +29,11 @@ pub type Store {
 pub fn open_to_read(path: Path) -> Store { open(io.Folder.open_to_read(path), is_shared: true) }
 
 // Waits until no other run is using the store.
-pub fn open_to_edit(path: Path) -> Store { open(io.Folder.open_to_edit(path), is_shared: false) }
+pub fn open_to_edit(path: Path) -> Store {
+  var store = open(io.Folder.open_to_edit(path), is_shared: false)
+  store.print_unreported()
+  store
+}
 
 fn open(take folder: io.Folder, is_shared: Bool) -> Store {
   lock = folder.lock(shared: is_shared)
@@ -42,7 +47,7 @@ fn open(take folder: io.Folder, is_shared: Bool) -> Store {
 fn Store.read_note(edit self) {
   contents = @folder.read(note_name, max_bytes: max_note_size) catch e {
     if e.reason is :missing { return }
-    if e.reason is not :too_large { @report_problem(e.unquoted()) }
+    if e.reason is not :too_large { @record_problem(e.unquoted()) }
     []
   }
 
@@ -53,8 +58,20 @@ fn Store.read_note(edit self) {
 
 fn file_name(id: CopyId) -> Text { "{voting.letter(id)}.params" }
 
+// Reading only records its problems, since `check` mustn't print while it has the lock.
+fn Store.record_problem(edit self, problem: Str) {
+  if @problems.add(problem) { @unreported.push("params: {problem}") }
+}
+
+pub fn Store.take_unreported(edit self) -> List<Text> { replace(edit @unreported, []) }
+
+pub fn Store.print_unreported(edit self) {
+  for line in @take_unreported() { io.print_error(line) }
+}
+
 fn Store.report_problem(edit self, problem: Str) {
-  if @problems.add(problem) { io.print_error("params: {problem}") }
+  @record_problem(problem)
+  @print_unreported()
 }
 
 // Each block is read by itself, so a bad sector costs only one copy of one group.
@@ -68,14 +85,14 @@ fn Store.read_block(edit self, id: CopyId, slot: Slot) -> Block? {
   {
     file = @folder.open(file_name(id))
     if @earlier_name_of(file, id) is some(name) {
-      @report_problem("{file.name}: it's a hard link to {name}, and not a copy")
+      @record_problem("{file.name}: it's a hard link to {name}, and not a copy")
       return none
     }
 
     _ = file.read_at(slot * block_size, edit block)
   } catch e {
     if e.reason is not :missing {
-      @report_problem(e.unquoted())
+      @record_problem(e.unquoted())
       return none
     }
   }

@@ -60,13 +60,30 @@ spec fn was_read(decision: Decision) -> Bool {
   }
 }
 
-// No command updates a group or prints its output until every group has been reported on.
-claim before update.apply(_, _, _) { survey returned _ }
-claim before io.write_stdout(output) { output.is_empty() or survey returned _ }
+// No command writes a copy or prints its output until every group has been reported on.
+claim before repair.repair(_) { has_reported() }
+claim before repair.lift_hold(_) { has_reported() }
+claim before update.apply(_, _, _) { has_reported() }
+claim before io.write_stdout(output) { output.is_empty() or has_reported() }
 
-// The finding was printed whole, and goes by this group's own copies and the note that was read.
-spec fn was_reported(decision: Decision, note: Write?) -> Bool {
-  decision.choice is :stored(_, :unanimous) or any io.print_error(line) returned _ {
+spec fn has_reported() -> Bool {
+  any survey(_) returned surveyed {
+    any print_report(lines) returned _ { lines == surveyed.report }
+  }
+}
+
+fn print_report(lines: [Text]) {
+  claim every line in lines {
+    any io.print_error(printed) returned _ { printed == line }
+  }
+
+  for line in lines { io.print_error(line) }
+}
+
+// The report has the whole finding, which goes by this group's own copies and the note that was
+// read.
+spec fn has_finding(lines: [Text], decision: Decision, note: Write?) -> Bool {
+  decision.choice is :stored(_, :unanimous) or any line in lines {
     report.is_finding(line, decision)
       and report.finding(decision, diagnose(decision.group.slot, decision.copies, note))
         is some(finding)
@@ -74,37 +91,57 @@ spec fn was_reported(decision: Decision, note: Write?) -> Bool {
   }
 }
 
-spec fn fate_was_told(decision: Decision, note: Write?) -> Bool {
+spec fn has_fate(lines: [Text], decision: Decision, note: Write?) -> Bool {
   if diagnose(decision.group.slot, decision.copies, note).interrupted_update is some(cut) {
-    any io.print_error(line) returned _ {
-      line == report.interruption(decision.group, cut.generation, fate(decision, cut))
-    }
+    lines.has(report.interruption(decision.group, cut.generation, fate(decision, cut)))
   } else {
     true
   }
 }
 
-// Decides each group, in the schema's order, and reports any that isn't in perfect health.
-fn survey(edit store: Store) -> List<Decision> {
-  claim result.size == store.groups.size and store.groups == old store.groups
-  claim every i, decision in result { decision.group == store.groups[i] and was_read(decision) }
-  claim every decision in result { was_reported(decision, old store.unfinished) }
-  claim every decision in result { fate_was_told(decision, old store.unfinished) }
+spec fn has_hold(lines: [Text], decision: Decision) -> Bool {
+  if decision.held_by() is some(generation) {
+    lines.has(report.hold(decision.group, generation))
+  } else {
+    true
+  }
+}
 
-  var decisions = List<Decision>()
+data Survey { decisions: List<Decision>, report: List<Text> }
+
+// Decides each group, in the schema's order. The report has lines for any that isn't in perfect
+// health, and for each file that failed.
+fn survey(edit store: Store) -> Survey {
+  claim result.decisions.size == store.groups.size and store.groups == old store.groups
+  claim every i, decision in result.decisions {
+    decision.group == store.groups[i] and was_read(decision)
+  }
+
+  claim every decision in result.decisions {
+    has_finding(result.report, decision, old store.unfinished)
+  }
+
+  claim every decision in result.decisions {
+    has_fate(result.report, decision, old store.unfinished)
+  }
+
+  claim every decision in result.decisions { has_hold(result.report, decision) }
+
+  var decisions = List<Decision>(), lines = store.take_unreported()
   for group in copy store.groups {
     decision = voting.decide(group, store.read(group.slot))
+    lines.append(store.take_unreported())
     diagnosis = diagnose(group.slot, decision.copies, store.unfinished)
     if diagnosis.interrupted_update is some(cut) {
-      io.print_error(report.interruption(group, cut.generation, fate(decision, cut)))
+      lines.push(report.interruption(group, cut.generation, fate(decision, cut)))
     }
 
-    if report.finding(decision, diagnosis) is some(line) { io.print_error(line) }
-    if decision.held_by() is some(generation) { io.print_error(report.hold(group, generation)) }
+    if report.finding(decision, diagnosis) is some(line) { lines.push(line) }
+    if decision.held_by() is some(generation) { lines.push(report.hold(group, generation)) }
     decisions.push(decision)
   }
 
-  decisions
+  Survey { decisions, report: lines }
 }
 
 fn repair_all(edit store: Store, decisions: [Decision]) {
@@ -122,15 +159,16 @@ fn repair_all(edit store: Store, decisions: [Decision]) {
   store.finish_writing()
 }
 
-// The output is printed after the lock is released, so that a slow reader holds nobody up.
-data Outcome { output: Text = "", status: Status }
+// What's left to print once the lock is released, so that a slow reader holds nobody up. A command
+// that writes has printed its report by then.
+data Outcome { report: List<Text> = [], output: Text = "", status: Status }
 
 // The output is the values of the groups that were surveyed, and any defaults give exit code 3.
 spec fn tells_the_survey(outcome: Outcome) -> Bool {
-  last survey(_) returned decisions
-    and outcome.output == decisions.map(decision => report.values(decision)).join("")
+  last survey(_) returned surveyed
+    and outcome.output == surveyed.decisions.map(decision => report.values(decision)).join("")
     and (outcome.status.exit_code == 3)
-      == any decision in decisions { decision.choice is :defaults }
+      == any decision in surveyed.decisions { decision.choice is :defaults }
 }
 
 fn outcome_of(store: Store, decisions: [Decision], is_repaired: Bool) -> Outcome {
@@ -144,28 +182,34 @@ fn check(path: Path) -> Outcome {
   claim never uses files except [files.read, io.Folder.lock]
 
   // It has the lock until it returns, so it mustn't print anything, or a slow reader would hold up
-  // other runs.
+  // other runs. `lock` only logs that it's still waiting.
   claim never uses Stderr
   claim never uses Stdout
   claim never uses Console
   claim never uses Log except [io.Folder.lock]
+
   claim if succeeds { tells_the_survey(result) }
+  claim if succeeds {
+    last survey(_) returned surveyed and result.report == surveyed.report
+  }
 
   var store = disk.open_to_read(path)
-  decisions = survey(edit store)
-  outcome_of(store, decisions, is_repaired: false)
+  surveyed = survey(edit store)
+  Outcome { ..outcome_of(store, surveyed.decisions, is_repaired: false), report: surveyed.report }
 }
 
 fn boot(path: Path) -> Outcome {
   claim if succeeds { tells_the_survey(result) }
   claim if succeeds {
-    last survey(_) returned surveyed and repair_all(decisions: surveyed) returned _
+    last survey(_) returned surveyed
+      and any repair_all(_, decisions) returned _ { decisions == surveyed.decisions }
   }
 
   var store = disk.open_to_edit(path)
-  decisions = survey(edit store)
-  repair_all(edit store, decisions)
-  outcome_of(store, decisions, is_repaired: true)
+  surveyed = survey(edit store)
+  print_report(surveyed.report)
+  repair_all(edit store, surveyed.decisions)
+  outcome_of(store, surveyed.decisions, is_repaired: true)
 }
 
 fn set(edit store: Store, group_name: Str, words: [Text]) -> Outcome {
@@ -196,8 +240,9 @@ fn update_group(edit store: Store, group_name: Str, words: [Text]) -> Outcome {
   // No other group's hold is lifted, and the update is told of the hold that the survey found.
   claim before repair.lift_hold(decision) { decision.group.name == group_name }
   claim before update.apply(decision, _, held_by) {
-    last survey(_) returned surveyed
-      and any found in surveyed { found.group == decision.group and found.held_by() == held_by }
+    last survey(_) returned surveyed and any found in surveyed.decisions {
+      found.group == decision.group and found.held_by() == held_by
+    }
   }
 
   // It says that it stored the values just if all three copies have them, and only exits with 0 if
@@ -217,19 +262,22 @@ fn update_group(edit store: Store, group_name: Str, words: [Text]) -> Outcome {
     else fail Refusal.unknown_group(group_name)
   group = store.groups[at]
   changes = update.parse_changes(group, words)
-  decisions = survey(edit store)
-  repair_all(edit store, decisions)
+  surveyed = survey(edit store)
+  print_report(surveyed.report)
+  repair_all(edit store, surveyed.decisions)
 
   // An update is only safe to cut off if it starts from copies that agree.
-  held_by = decisions[at].held_by()
+  found = surveyed.decisions[at]
+  held_by = found.held_by()
   if held_by is some(generation) {
     update.check_held(generation, changes)
-    repaired = with Medium = edit store { repair.lift_hold(decisions[at]) }
+    repaired = with Medium = edit store { repair.lift_hold(found) }
     if not repaired.is_empty() { io.print_error(report.repairs(group, repaired)) }
   }
 
   // The copies are read again, to see what the repair really left.
   decision = voting.decide(group, store.read(group.slot))
+  store.print_unreported()
   stored = with Medium = edit store { update.apply(decision, changes, held_by) }
   record = stored else {
     io.print_error("params: the update failed, and a later boot will either finish it or undo it")
@@ -283,6 +331,7 @@ fn main() -> u8 {
     }
   }
 
+  print_report(outcome.report)
   io.write_stdout(outcome.output) catch e { return io.report(5, "params: output was lost: {e}") }
   outcome.status.exit_code
 }

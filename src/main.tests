@@ -112,6 +112,24 @@ test "a file that can't be read is reported once, and the others decide" with sc
   })
 }
 
+test "a note that can't be read is reported first, even if there's no more to say" with scenarios {
+  with_store(() => {
+    write_file("store/writing.json", "")
+    main_host().edit_disk(fake => fake.denied = ["store/writing.json"])
+    line = "params: store/writing.json: access is denied\n"
+    expect run_command("store set thrust kp=1") == CommandResult {
+      exit_code: 4,
+      stderr: "{line}params: not updated: there's no group named thrust\n",
+    }
+
+    put(1, blocks.blank(), radar(1, 0.5))
+    expect run_command("store check").stderr
+      == "{line}gains: one copy outvoted, using generation 5 (a: good, b: blank, c: good)\n"
+    write_file("store/schema.json", `{"groups": []}`)
+    expect run_command("store check") == CommandResult { exit_code: 4, stderr: line }
+  })
+}
+
 test "a missing folder or a bad schema stops the program" with scenarios {
   with_empty_store(() => {
     expect run_command("elsewhere check")
