@@ -771,6 +771,87 @@ test "whatever fails in setting a held group, the values are the old ones or the
   })
 }
 
+// The owner's cases for held groups, which have a schema of their own.
+fn limit_lateral(max_kp: Int) {
+  lateral_json = `
+    {"groups": [
+      {"name": "lateral", "slot": 0, "parameters": [
+        {"name": "kp", "default": 0.8, "min": 0, "max": MAX_KP},
+        {"name": "ki", "default": 0.05, "min": 0, "max": 1}]},
+      {"name": "radar", "slot": 1, "parameters": [
+        {"name": "scale", "default": 1, "min": 0.9, "max": 1.1}]}]}
+    `
+  write_file("store/schema.json", lateral_json.replace("MAX_KP", "{max_kp}"))
+}
+
+// A file that ends straight after this generation's values. Only the second has kp above 3.
+fn lateral(generation: u64) -> List<u8> {
+  values: List<Value> = match generation {
+    1 => [1.48, 0.024]
+    2 => [4.8, 0.056]
+    else => [1.5, 0.504]
+  }
+
+  copy blocks.encode(Record { layout: 0x1931_4557_3a61_5655, generation, values })[..48]
+}
+
+// Starts with these files and a limit of 3 on kp, and then sets radar, which repairs as boot does.
+fn with_lateral(a: [u8], b: [u8], c: [u8], scene: fn(CommandResult)) {
+  with_empty_store(() => {
+    limit_lateral(3)
+    write_file(path_of(0), a)
+    write_file(path_of(1), b)
+    write_file(path_of(2), c)
+    scene(run_command("store set radar scale=1.02"))
+  })
+}
+
+fn printed(kp: Str, ki: Str) -> Text {
+  "lateral.kp = {kp}\nlateral.ki = {ki}\nradar.scale = 1.02\n"
+}
+
+test "held values outlast a set, a boot and a refusal, and return with their range" with scenarios {
+  with_lateral(lateral(2), lateral(2), lateral(1), radar_set => {
+    expect radar_set.exit_code == 0 and radar_set.stdout == "radar: stored generation 1\n"
+    expect radar_set.stderr.contains("newer")
+
+    held = run_command("store boot")
+    expect held.exit_code == 1 and held.stdout == printed("1.48", "0.024")
+    expect held.stderr.contains("newer")
+
+    refused = run_command("store set lateral kp=2.5")
+    expect refused.exit_code == 1 and refused.stdout == "" and refused.stderr.contains("updated")
+
+    limit_lateral(5)
+    widened = run_command("store boot")
+    expect widened.exit_code == 0 and widened.stdout == printed("4.8", "0.056")
+    expect widened.stderr.contains("outvoted")
+  })
+}
+
+test "a held group can be set while its first copy is the only good one" with scenarios {
+  with_lateral(lateral(1), "damaged", lateral(2), _ => {
+    result = run_command("store set lateral kp=2.5 ki=0.056")
+    expect result.exit_code == 0 and result.stdout == "lateral: stored generation 3\n"
+    expect run_command("store check") == CommandResult { stdout: printed("2.5", "0.056") }
+  })
+}
+
+test "an out-of-range copy is repaired if it's outvoted" with scenarios {
+  with_lateral(lateral(2), lateral(1), lateral(1), radar_set => {
+    expect radar_set.stderr.contains("outvoted")
+    expect run_command("store boot") == CommandResult { stdout: printed("1.48", "0.024") }
+  })
+}
+
+test "out-of-range copies are repaired if they're older" with scenarios {
+  with_lateral(lateral(3), lateral(2), lateral(2), radar_set => {
+    expect radar_set.stderr.contains("repaired")
+    expect run_command("store boot") == CommandResult { stdout: printed("1.5", "0.504") }
+    for file in files() { expect file is some(bytes) and bytes.starts_with(lateral(3)) }
+  })
+}
+
 test "values that can't be printed have their own exit code" with scenarios {
   with_store(() => {
     process = scenarios.start_command("store boot")
