@@ -26,10 +26,10 @@ def crc64(data):
 names = [f"p{i}" for i in range(PARAMETERS)]
 
 
-def block(slot):
+def block(slot, generation=1, offset=0):
     layout = crc64(f"params 1 g{slot}: {' '.join(names)}".encode())
-    values = [(slot - i) * 10**9 for i in range(PARAMETERS)]
-    body = struct.pack(f"<3Q{PARAMETERS}q", layout, 1, PARAMETERS, *values)
+    values = [(slot - i + offset) * 10**9 for i in range(PARAMETERS)]
+    body = struct.pack(f"<3Q{PARAMETERS}q", layout, generation, PARAMETERS, *values)
     return (struct.pack("<Q", crc64(body)) + body).ljust(BLOCK, b"\0")
 
 
@@ -70,3 +70,21 @@ done = run("set", "g1023", *[f"{name}=7" for name in names])
 assert (done.returncode, done.stdout, done.stderr) == (0, "g1023: stored generation 2\n", "")
 done = run("boot")
 assert done.returncode == 0 and done.stdout.endswith("g1023.p498 = 7\ng1023.p499 = 7\n")
+
+# Every group is held: c has the first image again, and a and b have newer values out of range.
+newer = b"".join(block(slot, generation=3, offset=3000) for slot in range(GROUPS))
+held = {"a": newer, "b": newer, "c": image}
+for letter, contents in held.items():
+    with open(f"store/{letter}.params", "wb") as file:
+        file.write(contents)
+
+for command in ["check", "boot"]:
+    done = run(command)
+    assert done.returncode == 1 and done.stdout == values, done.stderr[-500:]
+    assert done.stderr.count("not repaired, since generation 3") == GROUPS
+
+done = run("set", "g1023", *[f"{name}=7" for name in names])
+assert (done.returncode, done.stdout) == (0, "g1023: stored generation 4\n")
+for letter, contents in held.items():
+    with open(f"store/{letter}.params", "rb") as file:
+        assert file.read()[:-BLOCK] == contents[:-BLOCK]
