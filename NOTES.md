@@ -1,25 +1,7 @@
 # Notes
 
 ## Open questions
-- **Should an update that reached only the first copy be kept?** Here it's undone. Two good copies
-  that agree always win, so that no single file, such as one from another store, can change a stored
-  value. The price is that restoring two files from one backup undoes later updates.
-- **Should one good copy be trusted, with none to agree with it?** Here it is, and the boot reports
-  "no majority" but exits with 0 once it has repaired the others. So a file from another store gives its
-  values to a group that was never set. The alternative is an exit code of its own, or a store id.
-- **Should setting a lost group outrank whatever it had before?** Here its generations start again at
-  1. If that `set` is cut off after the first copy, a vote may rebuild the lost values, which are neither
-  the defaults nor the new ones. And an old backup of one file wins if another is then damaged. The
-  alternative is a counter or a clock outside the copies.
-- **Should a bad sector or a full disk stop the repair of other groups?** Here a full disk does, since
-  each write needs its note. So does a bad sector in the file that a note names, until that file is
-  removed, which loses any group whose last good copy it has. Values are still printed, with exit code 4.
-  The alternative is to write without a note, or past a file that's in doubt.
-- **Should defaults be written to the copies?** Here they never are. A lost group is reported at
-  every startup until someone sets it, and its damaged copies stay as evidence.
-- **Where do the groups, ranges and defaults come from?** Here from schema.json, which stands in for
-  a table in the lander's ROM. There's one copy of it, with no checksum, and without it a boot prints
-  no values.
+None.
 
 ## Rules that must always hold
 1. Related parameters always come from one update, and are within their allowed ranges.
@@ -34,12 +16,22 @@
 8. Reading a `check` slowly holds nobody up.
 
 ## Other rules
+- An update that reached only the first copy is undone, since the other two still agree. So restoring
+  two files from one backup also undoes later updates.
+- One good copy is trusted, even a file from another store. The boot reports "no majority", and exits
+  with 0 once it has repaired the others.
+- Defaults are never written. A lost group is reported at every startup until someone sets it, and its
+  damaged copies stay as evidence.
+- schema.json stands in for a table in the lander's ROM. There's one copy of it, with no checksum, and
+  without it a boot prints no values.
 - A run waits for its turn with no time limit. So a `boot` or a `set` whose report isn't being read can
   hold up the others.
 - A group isn't repaired or updated while any of its copies is unreadable, since that one may have the
   latest update. To give up on a file, remove it, and the next boot makes it again.
 - While a copy is unreadable, an interrupted update is only called kept or dropped if the other two
   agree. Otherwise the values may change once that copy can be read, and the report says so.
+- An interrupted update whose values are out of range is called dropped, even if they hold the group.
+  A wider range can still bring them back.
 - A missing or short file is blank. A link, a pipe or a folder in a file's place is unreadable, and so
   is a second name for another copy.
 - A group that has no stored values can only be set by giving all of its parameters. One that's
@@ -47,15 +39,15 @@
 - A `set` of a whole held group reports the hold, and then the repair that lifts it. If it fails or is
   cut off after that repair has begun, the newer out-of-range values may be gone, with none stored in
   their place. If a copy is unreadable, or no generation is left, it's refused before that.
-- Every update adds a generation, even if it changes no value. If a group's copies are all lost, it
-  starts again at 1.
+- Every update adds a generation, even if it changes no value. A lost group's generations start again
+  at 1, unless it has an out-of-range copy to go above.
 - Renaming a group, changing its slot, or renaming, adding, removing or reordering its parameters
   returns it to its defaults. So does a range that excludes a stored value. Undoing that edit brings
   the values back, unless the slot has been set since, or repaired from a copy that suited the edit.
-  If that copy was older, and only a range was edited, it takes two such copies to cause a repair.
+  After an edit of a range, older values only cause that repair if two copies agree on them.
 - After a write that failed or was cut off, that file is saved again whole, with the same bytes, before
   anything else is written. If that fails too, nothing more is written. Every write needs a little
-  free space, for its note.
+  free space, for its note. So a full disk, or a bad sector in the noted file, stops the repairs.
 - A note has no checksum of its own. If it's damaged or lost, the report may be wrong about an
   interruption, but no value changes.
 - A torn copy is reported as torn until the note is removed or replaced. If it's still there after

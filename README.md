@@ -69,6 +69,18 @@ generation after the one in that line. A `set` of only some of them is refused.
 Each write is noted first in FOLDER/writing.json, which is how a torn copy is told from a corrupt one.
 Without that note, the generations can still show an interrupted update. It has no say in the vote.
 
+## Limits
+- A copy that holds other parameters never makes a group held, since its generation can't be compared.
+  So if a group's parameters are edited while one file suits the edit, repair overwrites the other two.
+- A held group has at most one copy of the values in use, until it's set or its range is widened.
+- One good copy is trusted, with none to agree with it. So a file from another store gives its values
+  to a group that was never set, and the boot exits with 0.
+- A lost group's generations start again at 1. If that `set` is cut off after the first copy, a vote may
+  rebuild the lost values. And an old backup of one file wins if another is then damaged.
+- A full disk stops the repairs, since each write needs its note. So does a bad sector in the file that
+  a note names, until that file is removed, which loses any group whose last good copy it has. Values
+  are still printed, with exit code 4.
+
 ## What's proved
 These are about the blocks that were read, and the writes and prints that are asked of the system.
 They suppose that memory doesn't run out. What's said of a cut supposes that the copies stay readable,
@@ -89,7 +101,11 @@ and that nothing else damages them.
 - Repair writes only the chosen values, and never writes a weaker copy after a stronger one. It only
   overwrites a copy while another has those values. Wherever it's cut off, and whichever writes fail,
   the same values are chosen again.†
-- Repair reaches every copy that lacks the values, unless one is unreadable or a write fails.†
+- Repair reaches every copy that lacks the values, unless the group is held, a copy is unreadable or a
+  write fails.†
+- A held group is only written by a `set` that names it and gives every parameter, and the generation
+  that's stored is above the one that held it. Apart from such a `set`, an out-of-range copy that's newer
+  than the chosen values is only overwritten if two good copies outvote it.
 - A write in place is of one block, and is then synced. A file that's saved whole has the bytes that
   were read from it in every other slot. A block is only written once that's been noted.
 
@@ -99,10 +115,12 @@ that weren't there before.
 **Reporting**
 - `boot` and `check` print each chosen value once, under its own name, and mark just the defaults.
   They exit with 3 just if they used defaults, unless the output is lost.
-- Before any command prints its output or updates a group, it reports each group whose copies aren't
-  all good and alike. The line says truly whether it was outvoted, rebuilt, decided by generation or
-  returned to its defaults, and which copies were good. The copy that a note names is never called
-  corrupt.
+- Before any command prints its output, or repairs or updates a group, it reports each group whose
+  copies aren't all good and alike. The line says truly whether it was outvoted, rebuilt, decided by
+  generation or returned to its defaults, and which copies were good. The copy that a note names is
+  never called corrupt. A held group has its extra line.
+- `check` prints nothing from when it starts to open the store until it's done with it, except to say
+  that it's still waiting for its turn.
 - An update that a note names is reported as interrupted. If its values are called kept or dropped,
   that stays true whatever an unreadable copy turns out to hold.
 - `set` says that it stored the values just if all three writes succeeded. It exits with 4 if one
@@ -111,20 +129,23 @@ that weren't there before.
 No index or arithmetic in the program's own code can fail.
 
 ## What's only tested
-- That the system does as it's asked: that a sync or a rename lasts, and that runs take turns.
-- Reading a block for the vote, writing and reading what a note says, and recording each failure of a
-  file.
+- That the system does as it's asked: that a sync or a rename lasts, that runs take turns, and that
+  `check` has let go of the lock by the time it prints.
+- Reading a block for the vote, writing and reading what a note says, and recording and reporting each
+  failure of a file.
 - Which files a note or a failed write puts in doubt, and that those are saved again before any other
   write. Also which kind of bad copy is weakest, and that rebuilt groups are repaired last.
 - That a group's first update is all or nothing, and that an interruption is told from corruption
   after a real cut. Also that the values which are called kept are the interrupted update's own.
-- How a value's digits are read and printed, the rest of the report's wording, and the exit codes of
-  `boot` and `check` other than 3.
+- That a held group's `set` stores exactly the next generation, and changes none of its blocks if it's
+  refused for an unreadable copy or for want of a generation.
+- How a value's digits are read and printed, the rest of the report's wording, its order, and the exit
+  codes of `boot` and `check` other than 3.
 - That a valid `set` is accepted, that a bad schema is refused, and that the layout word changes with
   a group's names.
 
 The tests kill the program, cut the power, tear writes and fail the disk on a simulated machine. The
-scripts in test/ use real files and real kills, and the largest store.
+scripts in test/ use real files, real kills, a pipe that nobody reads, and the largest store.
 
 On that store, of 512,000 parameters, a healthy boot took 0.6 s and 100 MB. With a damaged copy of
 every group it took 8 s, and rebuilding every group took 32 s.
