@@ -1,7 +1,8 @@
 # Notes
 
 ## Open questions
-None.
+- Should a boot that finishes an interrupted upgrade list the dropped values? Today only `upgrade` lists
+  them, once it knows that the new schema is in force. If it's cut off before it prints, they aren't listed.
 
 ## Rules that must always hold
 1. Related parameters always come from one update, and are within their allowed ranges.
@@ -14,6 +15,10 @@ None.
 7. An out-of-range copy that's newer than the chosen values is only overwritten if two good copies
    outvote it, or if I set that whole group.
 8. Reading a `check` slowly holds nobody up.
+9. However an upgrade is interrupted, I get the old schema with all the old values, or the new schema with
+   all the new ones, and never a mix.
+10. A finished upgrade carries every stored value over exactly, to the same or the renamed parameter, or
+    lists it as dropped.
 
 ## Other rules
 - An update that reached only the first copy is undone, since the other two still agree. So restoring
@@ -24,8 +29,8 @@ None.
   damaged copies stay as evidence.
 - schema.json stands in for a table in the lander's ROM. There's one copy of it, with no checksum, and
   without it a boot prints no values.
-- A run waits for its turn with no time limit. So a `boot` or a `set` whose report isn't being read can
-  hold up the others.
+- A run waits for its turn with no time limit. So a `boot`, a `set` or an `upgrade` whose report isn't
+  being read can hold up the others.
 - A group isn't repaired or updated while any of its copies is unreadable, since that one may have the
   latest update. To give up on a file, remove it, and the next boot makes it again.
 - While a copy is unreadable, an interrupted update is only called kept or dropped if the other two
@@ -41,10 +46,11 @@ None.
   their place. If a copy is unreadable, or no generation is left, it's refused before that.
 - Every update adds a generation, even if it changes no value. A lost group's generations start again
   at 1, unless it has an out-of-range copy to go above.
-- Renaming a group, changing its slot, or renaming, adding, removing or reordering its parameters
-  returns it to its defaults. So does a range that excludes a stored value. Undoing that edit brings
-  the values back, unless the slot has been set since, or repaired from a copy that suited the edit.
-  After an edit of a range, older values only cause that repair if two copies agree on them.
+- Editing schema.json by hand to rename a group, change its slot, or rename, add, remove or reorder its
+  parameters returns it to its defaults. So does a range that excludes a stored value. Undoing that edit
+  brings the values back, unless the slot has been set since, repaired from a copy that suited the edit,
+  or used by an upgrade. After an edit of a range, older values only cause that repair if two copies
+  agree on them.
 - After a write that failed or was cut off, that file is saved again whole, with the same bytes, before
   anything else is written. If that fails too, nothing more is written. Every write needs a little
   free space, for its note. So a full disk, or a bad sector in the noted file, stops the repairs.
@@ -54,3 +60,18 @@ None.
   that, as when a group's first update was dropped, it's usually reported as corrupt.
 - The padding after a group's values isn't checked or repaired.
 - Whatever a file has after its last slot, at 4 MB, is ignored, and is dropped if it's saved whole.
+- An upgrade reads NEW before it waits for its turn. It then reports and repairs before it looks at its
+  words, so one that's refused for a word has still repaired the store.
+- Any file that fails before an upgrade starts, even the note, refuses it with exit code 4.
+- A parameter's word has its group's new name. A rename counts as the one word for both of its names.
+  So if a renamed parameter's value is outside its new range, give a value in place of the rename.
+- A group that was never set may be renamed or dropped, and its parameters renamed. It can't be given
+  values.
+- An upgrade leaves a slot that neither schema uses as it is.
+- An upgrade whose write fails still prints its output if the new schema is known to be in force.
+- `boot`, `set` and `upgrade` begin by finishing or undoing an interrupted upgrade. If that fails, they
+  write nothing else. `check` reports it, prints the values that a boot would, and counts it as
+  something to repair.
+- Editing schema.json by hand after an interrupted upgrade doesn't change whether it's finished or
+  undone, and the edit is kept. But putting back the exact old schema undoes an upgrade that has only
+  just replaced it.
