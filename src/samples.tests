@@ -1,7 +1,7 @@
 // Groups, blocks and a fake medium that the tests share.
 import ./blocks { Block, Record }
 import ./medium { Medium, Write }
-import ./schema { Group, Parameter, Value }
+import ./schema { Group, Name, Parameter, Slot, Value }
 import ./voting { CopyId, Readings }
 
 pub fn gains() -> Group {
@@ -13,6 +13,12 @@ pub fn gains() -> Group {
       Parameter { name: "ki", default: 2, min: -100, max: 100 },
     ],
   }
+}
+
+// A group whose parameters are named by the words of `names`, and go from 0 to `max`.
+pub fn group_of(name: Name, slot: Slot, names: Str, max: Value = 10) -> Group {
+  parameters = names.words().map(each => Parameter { name: each, default: 0, min: 0, max })
+  Group { name, slot, parameters }
 }
 
 // A record of `gains`, whose two values both depend on `kp`, so that a mixture would show.
