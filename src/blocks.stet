@@ -22,7 +22,7 @@ pub data Record { layout: u64, generation: u64, values: List<Value> }
 // Identifies a group and its list of parameters, so that no value is read under the wrong name.
 // Ranges and defaults are left out, since those can change while the stored values stay.
 pub fn layout_of(group: Group) -> u64 {
-  names = group.parameters.map(parameter => Text(parameter.name)).join(" ")
+  names = group.parameter_names().join(" ")
   crc.crc64(0, "params 1 {group.name}: {names}")
 }
 

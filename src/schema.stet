@@ -66,6 +66,10 @@ pub fn Group.allows(self, values: [Value]) -> Bool {
   values.size == @parameters.size and every i in 0..values.size { @parameters[i].allows(values[i]) }
 }
 
+pub fn Group.parameter_names(self) -> List<Text> {
+  @parameters.map(parameter => Text(parameter.name))
+}
+
 pub fn Group.defaults(self) -> List<Value> {
   claim @allows(result)
 
