@@ -1,10 +1,14 @@
-// The store's folder, which has schema.json and the three copies. Nothing here decides anything.
+// The store's folder, which has schema.json and the three copies. Nothing here chooses a value.
+part switching
+
 import io
 import json
 import ./blocks { Block, block_size }
 import ./medium { Medium, Write }
 import ./schema { Group, Slot }
 import ./voting { CopyId, Readings }
+
+const schema_name: Str = "schema.json"
 
 // Each write is noted in this file before it starts, and the file is removed after a run's last
 // write. So a run that finds it knows that an earlier one was interrupted, and where.
@@ -19,26 +23,30 @@ pub type Store {
   lock: io.Lock,                // held until the Store is dropped
   doubtful: List<CopyId> = [],  // files whose last write may read back without being on the disk
   has_note: Bool = false,
-  unreported: List<Text> = [],  // lines about problems, which are still to be printed
+  unreported: List<Text> = [],   // lines about problems, which are still to be printed
+  blocked_by: io.Error? = none,  // why an upgrade couldn't be finished or undone
   pub readonly groups: List<Group>,
   pub readonly unfinished: Write? = none,    // what an earlier run's note said
   pub readonly problems: Set<Text> = Set(),  // each way in which a file has failed in this run
+  pub readonly unfinished_upgrade: InForce? = none,
 }
 
 // Waits until no other run is changing the store.
 pub fn open_to_read(path: Path) -> Store { open(io.Folder.open_to_read(path), is_shared: true) }
 
-// Waits until no other run is using the store.
+// Waits until no other run is using the store, and then finishes or undoes any interrupted upgrade.
 pub fn open_to_edit(path: Path) -> Store {
   var store = open(io.Folder.open_to_edit(path), is_shared: false)
   store.print_unreported()
+  if store.unfinished_upgrade is some(in_force) { store.conclude_upgrade(in_force) }
   store
 }
 
 fn open(take folder: io.Folder, is_shared: Bool) -> Store {
   lock = folder.lock(shared: is_shared)
-  groups = schema.parse(folder.read("schema.json"))
-  var store = Store { folder, lock, groups }
+  contents = folder.read(schema_name)
+  var store = Store { folder, lock, groups: schema.parse(contents) }
+  store.find_upgrade(contents)
   store.read_note()
   store
 }
@@ -83,7 +91,7 @@ pub fn Store.read(edit self, slot: Slot) -> Readings {
 fn Store.read_block(edit self, id: CopyId, slot: Slot) -> Block? {
   var block = blocks.blank()
   {
-    file = @folder.open(file_name(id))
+    file = @folder.open(@current_name(id))
     if @earlier_name_of(file, id) is some(name) {
       @record_problem("{file.name}: it's a hard link to {name}, and not a copy")
       return none
@@ -104,8 +112,9 @@ fn Store.read_block(edit self, id: CopyId, slot: Slot) -> Block? {
 fn Store.earlier_name_of(self, file: io.File, id: CopyId) -> Text? {
   stat = file.stat()
   for earlier in 0..id {
-    name = file_name(earlier)
-    other = @folder.stat(name) catch _ { continue }  // That copy's own read reports this.
+    // That copy's own read reports these failures.
+    name = @current_name(earlier) catch _ { continue }
+    other = @folder.stat(name) catch _ { continue }
     if other is some(found) and found.is_same_file(stat) { return name }
   }
 
@@ -254,6 +263,7 @@ fn Store.settle(edit self) {
     last Store.read_whole_blocks(_, id) returned had and name == file_name(id) and contents == had
   }
 
+  if @blocked_by is some(reason) { fail reason }
   for id in @doubtful { @folder.save(file_name(id), @read_whole_blocks(id)) }
   @doubtful = []
 }

@@ -102,3 +102,136 @@ test "a write leaves every other slot as it was, however long the file is" {
   expect io.read("store/b.params") == concat([expected[..4096], stored(9, 90), expected[8192..]])
   expect files()[0] == original(0) and files()[2] == original(2)
 }
+
+const old_schema: Str = `{"groups": []}`
+const new_schema: Str = `{"groups": [] }`
+
+// Leaves the first slot, blanks the second and writes the third.
+fn new_slots() -> Slots {
+  var slots: Slots = List.filled(schema.slot_count, none)
+  slots[1] = blocks.blank()
+  slots[2] = stored(9, 90)
+  slots
+}
+
+fn expected_file(in_force: InForce, id: CopyId) -> List<u8> {
+  match in_force {
+    :old_schema => original(id)
+    :new_schema => stored(u64(id), 10) + blocks.blank() + stored(9, 90)
+  }
+}
+
+// More than the changes that a switch makes to the disk.
+const max_switch_changes = 50
+
+fn switch() -> InForce? {
+  var store = open_to_edit("store")
+  store.switch_schema(new_schema, new_slots())
+}
+
+// Fails one change of a switch and every change after it, which leaves what a kill would.
+fn cut_a_switch(passing: Int) -> InForce? {
+  Fs.failing_changes = [passing] + List.filled(max_switch_changes, 0)
+  said = switch()
+  Fs.failing_changes = []
+  said
+}
+
+fn schema_in_force() -> InForce {
+  if io.read("store/schema.json") == new_schema.bytes { :new_schema } else { :old_schema }
+}
+
+// Returns how many of the three copies read as they should under this schema.
+fn count_copies(in_force: InForce) -> Int {
+  var store = open_to_read("store"), count = 0
+  slots = [store.read(0), store.read(1), store.read(2)]
+  for id in 0..3 {
+    contents = slots.flat_map(readings => List<u8>() + (readings[id] else blocks.blank()))
+    if contents == expected_file(in_force, id) { count += 1 }
+  }
+
+  count
+}
+
+fn expect_concluded(in_force: InForce) {
+  _ = open_to_edit("store")
+  expect io.list_names("store") == ["a.params", "b.params", "c.params", "schema.json"]
+
+  // If only the switch's last sync failed, this may bring back a file, which is then used again.
+  Disk.restart(each(0..3))
+  expect count_copies(in_force) == 3
+}
+
+test "a switch replaces the schema and the given slots, and leaves no other file" {
+  expect switch() == :new_schema
+  Disk.restart(each(0..4))
+  expect io.list_names("store") == ["a.params", "b.params", "c.params", "schema.json"]
+  expect schema_in_force() == :new_schema
+  for id in 0..3 { expect files()[id] == expected_file(:new_schema, id) }
+}
+
+test "wherever a switch stops, all three copies go with the schema, and it tells no lie" {
+  passing = each(0..=max_switch_changes)
+  said = cut_a_switch(passing)
+  if passing == max_switch_changes { expect io.list_names("store").size == 4 }
+  if each(false, true) { Disk.restart(each(0..3)) }
+
+  in_force = schema_in_force()
+  expect said is none or said == in_force
+  expect count_copies(in_force) == 3
+  expect_concluded(in_force)
+  expect schema_in_force() == in_force
+}
+
+test "wherever a switch stops, losing or spoiling one file costs at most one copy" {
+  _ = cut_a_switch(each(0..max_switch_changes))
+  in_force = schema_in_force()
+  name = each(to_name, from_name, "upgrading.a", "upgrading.c", "a.params", "c.params")
+  if not io.exists("store/{name}") { return }
+  if each(false, true) { io.remove("store/{name}") } else { io.save("store/{name}", "damaged") }
+
+  expected = if name == to_name or name == from_name { 3 } else { 2 }
+  expect count_copies(in_force) >= expected
+  _ = open_to_edit("store")
+  expect count_copies(in_force) >= expected and schema_in_force() == in_force
+}
+
+test "an edit of the schema after a cut is kept, and doesn't change which copies are used" {
+  _ = cut_a_switch(each(0..max_switch_changes))
+  in_force = schema_in_force()
+  edited = `{ "groups": [] }`
+  io.save("store/schema.json", edited)
+  expect_concluded(in_force)
+  expect io.read("store/schema.json") == edited.bytes
+}
+
+test "putting the old schema back after a cut never leaves some copies old and some new" {
+  _ = cut_a_switch(each(0..max_switch_changes))
+  io.save("store/schema.json", old_schema)
+  _ = open_to_edit("store")
+  expect count_copies(:old_schema) == 3 or count_copies(:new_schema) == 3
+}
+
+test "nothing is written while a switch can't be finished or undone" {
+  _ = cut_a_switch(each(0..max_switch_changes))
+  if io.list_names("store").size == 4 { return }
+  Fs.failing_changes = [each(0..3)]
+  var store = open_to_edit("store")
+  expect not store.problems.is_empty()
+
+  seen = files()
+  expect not store.put(each(Way.all), 1)
+  expect files() == seen and note() is none
+}
+
+test "a write that follows a cut isn't undone by what the switch left" {
+  _ = cut_a_switch(each(0..max_switch_changes))
+  {
+    var store = open_to_edit("store")
+    expect store.put(each(Way.all), 2)
+  }
+
+  Disk.restart(each(0..3))
+  var reopened = open_to_read("store")
+  expect reopened.unfinished_upgrade is none and reopened.read(1)[2] == stored(9, 90)
+}

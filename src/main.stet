@@ -52,6 +52,7 @@ claim never uses files except [
   Store.write_by_replacing,
   Store.settle,
   Store.finish_writing,
+  Store.conclude_upgrade,
 ]
 
 spec fn was_read(decision: Decision) -> Bool {

@@ -1,0 +1,127 @@
+// Replaces schema.json and the three copies together, so that a cut never leaves a mix.
+//
+//  1. Write upgrading.to, which is the new schema, and upgrading.from, which is the old one.
+//  2. Write the new copies as upgrading.a, upgrading.b and upgrading.c.
+//  3. Rename upgrading.to over schema.json. From here on, the new schema is in force.
+//  4. Remove upgrading.from, and rename each new copy over the old one.
+//
+// There are three whole copies of the values in force at every step. A run that finds any of these
+// files removes them if step 3 wasn't reached, and otherwise does step 4.
+part of disk
+
+const to_name: Str = "upgrading.to"
+const from_name: Str = "upgrading.from"
+
+fn staged_name(id: CopyId) -> Text { "upgrading.{voting.letter(id)}" }
+
+pub table InForce | clause: Str {
+  old_schema      | "the old schema is in force"
+  new_schema      | "the new schema is in force"
+}
+
+// The block that each slot is to have in all three files, or none if it's to stay as it is.
+pub type Slots = List<Block?> where it.size == schema.slot_count
+
+// Returns the schema that's in force afterwards, or none if a failure has left that unknown.
+pub fn Store.switch_schema(edit self, new_schema: [u8], slots: Slots) -> InForce? {
+  @stage_upgrade(new_schema, slots) catch e {
+    @report_problem(e.unquoted())
+    @conclude_upgrade(:old_schema)
+    return :old_schema
+  }
+
+  // A rename that fails may still have happened, so nothing is removed until a later run has
+  // looked.
+  @folder.rename(to_name, schema_name) catch e {
+    @block_writes(e)
+    return none
+  }
+
+  @conclude_upgrade(:new_schema)
+  :new_schema
+}
+
+fn Store.stage_upgrade(edit self, new_schema: [u8], slots: Slots) {
+  @settle()
+  @folder.stage(schema_name, new_schema, at: to_name)
+  @folder.stage(schema_name, @folder.read(schema_name), at: from_name)
+  for id in 0..3 {
+    contents = with_slots(@read_whole_blocks(id), slots)
+    @folder.stage(file_name(id), contents, at: staged_name(id))
+  }
+}
+
+fn with_slots(take had: List<u8>, slots: Slots) -> List<u8> {
+  var contents = had
+  for slot in 0..schema.slot_count {
+    if slots[slot] is some(block) { contents = with_block(contents, slot, block) }
+  }
+
+  contents
+}
+
+// Looks for what an interrupted upgrade left. `current` is what schema.json has.
+fn Store.find_upgrade(edit self, current: [u8]) {
+  names = @folder.list_names()
+  has_to = names.has(to_name)
+  has_from = names.has(from_name)
+  if not (has_to or has_from or [0, 1, 2].any(id => names.has(staged_name(id)))) { return }
+
+  // Either of these shows that step 3 wasn't reached. So that's still known if one of the two files
+  // is lost, or if schema.json has been edited since.
+  is_old = has_to or (has_from and @came_from(current))
+  in_force: InForce = if is_old { :old_schema } else { :new_schema }
+  @unfinished_upgrade = in_force
+  @unreported.push("params: an upgrade was interrupted, and {in_force.clause}")
+}
+
+fn Store.came_from(edit self, current: [u8]) -> Bool {
+  contents = @folder.read(from_name, max_bytes: current.size) catch e {
+    if e.reason is not :too_large { @record_problem(e.unquoted()) }
+    return false
+  }
+
+  contents == current
+}
+
+// Returns the name of the file that has this copy of the values in force.
+fn Store.current_name(self, id: CopyId) -> Text {
+  is_staged = @unfinished_upgrade is some(:new_schema) and @folder.exists(staged_name(id))
+  if is_staged { staged_name(id) } else { file_name(id) }
+}
+
+// Leaves only the files of the schema that's in force.
+fn Store.conclude_upgrade(edit self, in_force: InForce) {
+  @unfinished_upgrade = in_force
+  {
+    match in_force {
+      :old_schema => @undo_upgrade()
+      :new_schema => @finish_upgrade()
+    }
+
+    @unfinished_upgrade = none
+  } catch e {
+    @block_writes(e)
+  }
+}
+
+// The new copies go first, since they'd be taken to be in force if they were left by themselves.
+fn Store.undo_upgrade(self) {
+  for id in 0..3 { @folder.remove(staged_name(id)) }
+  @folder.remove(from_name)
+  @folder.remove(to_name)
+}
+
+fn Store.finish_upgrade(self) {
+  @folder.sync()  // A run that was killed may have renamed the schema, and not synced that.
+  @folder.remove(from_name)
+  for id in 0..3 {
+    if @folder.exists(staged_name(id)) { @folder.rename(staged_name(id), file_name(id)) }
+  }
+}
+
+// Until an upgrade is concluded, a write could go to a file that's about to be replaced.
+fn Store.block_writes(edit self, take reason: io.Error) {
+  @report_problem(reason.unquoted())
+  @blocked_by = reason
+}
