@@ -9,8 +9,9 @@ import ./disk { Store }
 import ./medium { Medium, Write }
 import ./repair
 import ./report { Status }
-import ./schema
+import ./schema { Group }
 import ./update { Refusal }
+import ./upgrade { Obstacle }
 import ./voting { Decision }
 
 // Keeps three copies of every parameter, and votes among them.
@@ -24,6 +25,8 @@ type Command =
   | check  // print the values and what's wrong with the copies, and change nothing
   // boot, and then update one group, as in: set radar scale=1.02
   | set(group: Text, changes: Changes)
+  // boot, and then carry the values over to a new schema, as in: upgrade v2.json altimeter=@radar
+  | upgrade(new: cli.File, words: List<Text>)
 
 type Changes = List<Text> where it.size > 0
 
@@ -52,6 +55,7 @@ claim never uses files except [
   Store.write_by_replacing,
   Store.settle,
   Store.finish_writing,
+  Store.switch_schema,
   Store.conclude_upgrade,
 ]
 
@@ -196,7 +200,12 @@ fn check(path: Path) -> Outcome {
 
   var store = disk.open_to_read(path)
   surveyed = survey(edit store)
-  Outcome { ..outcome_of(store, surveyed.decisions, is_repaired: false), report: surveyed.report }
+  var outcome = outcome_of(store, surveyed.decisions, is_repaired: false)
+  if outcome.status is :healthy and store.unfinished_upgrade is not none {
+    outcome.status = :needs_repair
+  }
+
+  Outcome { ..outcome, report: surveyed.report }
 }
 
 fn boot(path: Path) -> Outcome {
@@ -292,6 +301,49 @@ fn update_group(edit store: Store, group_name: Str, words: [Text]) -> Outcome {
   }
 }
 
+fn upgrade_to(new_path: Path, path: Path, words: [Text]) -> Outcome {
+  // NEW is read before the lock is taken, since it may be a slow pipe.
+  contents = disk.read_schema(new_path)
+  new_groups = schema.parse(contents) catch e {
+    io.print_error("params: {new_path.display()}: {e}")
+    return Outcome { status: :bad_schema }
+  }
+
+  var store = disk.open_to_edit(path)
+  surveyed = survey(edit store)
+  print_report(surveyed.report)
+  repair_all(edit store, surveyed.decisions)
+  carry_over(edit store, contents, new_groups, words)
+}
+
+fn carry_over(edit store: Store, contents: [u8], new_groups: [Group], words: [Text]) -> Outcome {
+  // The copies are read again, to see what the repair really left.
+  var decisions = List<Decision>()
+  for group in copy store.groups { decisions.push(voting.decide(group, store.read(group.slot))) }
+  store.print_unreported()
+  if not store.problems.is_empty() { return refuse([:file_failed]) }
+
+  plan = upgrade.plan(decisions, new_groups, words) catch e { return refuse(e.obstacles) }
+  in_force = store.switch_schema(contents, plan.slots(store.groups))
+  if store.problems.is_empty() {
+    return Outcome { output: report.upgraded(plan), status: :healthy }
+  }
+
+  io.print_error(report.failed_upgrade(in_force))
+  Outcome {
+    output: if in_force is some(:new_schema) { report.upgraded(plan) } else { "" },
+    status: :disk_failed,
+  }
+}
+
+fn refuse(obstacles: [Obstacle]) -> Outcome {
+  has_failed = obstacles.any(obstacle => obstacle is :file_failed | :not_repaired(_))
+  Outcome {
+    report: obstacles.map(obstacle => "params: not upgraded: {obstacle.explain()}"),
+    status: if has_failed { :disk_failed } else { :refused },
+  }
+}
+
 fn run(options: Options) -> Outcome {
   claim if succeeds {
     match options.command {
@@ -301,6 +353,8 @@ fn run(options: Options) -> Outcome {
         and name == group
         and words == changes
         and outcome == result
+      :upgrade(_, given) =>
+        last upgrade_to(_, _, words) returned outcome and words == given and outcome == result
     }
   }
 
@@ -312,6 +366,7 @@ fn run(options: Options) -> Outcome {
       var store = disk.open_to_edit(path)
       set(edit store, group, changes)
     }
+    :upgrade(new, words) => upgrade_to(new.path(), path, words)
   }
 }
 

@@ -1,13 +1,16 @@
 // What the program tells its user: the values, a line for each group that wasn't in perfect
 // health, and the exit code.
 import ./diagnosis { Diagnosis, Fate }
+import ./disk { InForce }
 import ./schema { Group }
+import ./upgrade { Dropped, Entry, Plan }
 import ./voting { Choice, Condition, CopyId, Decision }
 
 pub table Status | exit_code: u8 {
   healthy        | 0
   needs_repair   | 1
   refused        | 1
+  bad_schema     | 2
   used_defaults  | 3
   disk_failed    | 4
 }
@@ -142,4 +145,29 @@ pub fn hold(group: Group, generation: u64) -> Text {
 
 pub fn repairs(group: Group, repaired: [CopyId]) -> Text {
   "{group.name}: repaired {repaired.map(id => voting.letter(id)).join(", then ")}"
+}
+
+// Returns a line for each group of the new schema, and then one for each value that was dropped.
+pub fn upgraded(plan: Plan) -> Text {
+  plan.entries.map(entry => entry_line(entry)).join("")
+    + plan.dropped.map(dropped => dropped_line(dropped)).join("")
+}
+
+fn entry_line(entry: Entry) -> Text {
+  name = entry.group.name
+  match entry.contents {
+    :defaults => "{name}: using defaults\n"
+    :unchanged(_) => "{name}: unchanged\n"
+    :changed(record) => "{name}: stored generation {record.generation}\n"
+  }
+}
+
+fn dropped_line(dropped: Dropped) -> Text {
+  "dropped {dropped.group}.{dropped.parameter} = {schema.value_text(dropped.value)}\n"
+}
+
+pub table failed_upgrade(in_force: InForce?) -> Str {
+  some(:old_schema) => "params: the upgrade failed, and the old schema is in force"
+  some(:new_schema) => "params: the new schema is in force, and a later boot will finish the upgrade"
+  none              => "params: the upgrade failed, and it isn't known which schema is in force"
 }

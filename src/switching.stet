@@ -22,6 +22,8 @@ pub table InForce | clause: Str {
 // The block that each slot is to have in all three files, or none if it's to stay as it is.
 pub type Slots = List<Block?> where it.size == schema.slot_count
 
+pub fn read_schema(path: Path) -> List<u8> { io.read(path) }
+
 // Returns the schema that's in force afterwards, or none if a failure has left that unknown.
 pub fn Store.switch_schema(edit self, new_schema: [u8], slots: Slots) -> InForce? {
   @stage_upgrade(new_schema, slots) catch e {

@@ -1,13 +1,16 @@
 // Works out what a new schema's groups will hold, from the stored values and the upgrade's words.
 import ./blocks { Block, Record }
-import ./schema { Group, Name, Parameter, Slot, Value }
+import ./disk { Slots }
+import ./schema { Group, Name, Value }
 import ./voting { Decision }
-import ./words { Words, full_name }
+import ./words { Mistake, Words, full_name }
 
 pub type Obstacle =
+  | file_failed
   | not_repaired(group: Text)
   | held(group: Text)
   | lost(group: Text)
+  | bad_word(Mistake)
   | needs_drop(group: Text)
   | needs_value(parameter: Text)
   | no_longer_fits(parameter: Text, stored: Value)
@@ -16,10 +19,12 @@ pub type Obstacle =
 
 pub fn Obstacle.explain(self) -> Text {
   match self {
+    :file_failed => "a file couldn't be read or written, so the old schema is in force"
     :not_repaired(group) => "a copy of {group} couldn't be read or repaired"
     :held(group) => "{group} is held, so widen its range or set all of its parameters first"
     :lost(group) =>
       "{group} uses its defaults though a copy isn't blank, so restore or set it first"
+    :bad_word(mistake) => mistake.explain()
     :needs_drop(group) => "{group} has stored values and is gone, so rename it or give {group}=drop"
     :needs_value(parameter) => "{parameter} is new, so give it a value or rename another to it"
     :no_longer_fits(parameter, stored) => "{parameter} can't keep {schema.value_text(stored)}, which is out of range, so give it a value"
@@ -48,7 +53,10 @@ pub fn plan(decisions: [Decision], new_groups: [Group], texts: [Text]) -> Plan {
   var obstacles = decisions.filter_map(decision => unsettled(decision))
   if not obstacles.is_empty() { fail Refusal { obstacles } }
 
-  given = words.parse(texts, decisions.map(decision => decision.group), new_groups)
+  given = words.parse(texts, decisions.map(decision => decision.group), new_groups) catch e {
+    fail Refusal { obstacles: [:bad_word(e)] }
+  }
+
   var entries = List<Entry>()
   for group in new_groups {
     entry = entry_for(group, decisions, given) catch refusal {
@@ -147,4 +155,18 @@ fn dropped_from(decision: Decision, entries: [Entry], given: Words) -> List<Drop
   }
 
   dropped
+}
+
+// Returns what each slot is to hold. One that neither schema uses is left as it is.
+pub fn Plan.slots(self, old_groups: [Group]) -> Slots {
+  List.filled_by(schema.slot_count, slot => @block_for(slot, old_groups))
+}
+
+fn Plan.block_for(self, slot: Int, old_groups: [Group]) -> Block? {
+  entry = @entries.first_where(each => each.group.slot == slot)
+    else return if old_groups.any(group => group.slot == slot) { blocks.blank() } else { none }
+  match entry.contents {
+    :defaults => blocks.blank()
+    :unchanged(record) | :changed(record) => blocks.encode(record)
+  }
 }

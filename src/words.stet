@@ -17,18 +17,17 @@ pub type Mistake =
   | not_gone(Text)
   | out_of_range(name: Text, min: Value, max: Value)
 
-Mistake is Shown {
-  fn text(self) -> LogLine {
-    match self {
-      :malformed(word) => "{word} isn't NAME=@NAME, GROUP=drop or GROUP.NAME=NUMBER, with at most 9 decimal places and under 9.2e9"
-      :repeated(name) => "there's more than one word for {name}"
-      :not_in_old(name) => "there's no {name} to rename or drop"
-      :not_in_new(name) => "there's no {name} in the schema that was given"
-      :not_new(name) => "{name} isn't new, so nothing can be renamed to it"
-      :not_gone(name) => "{name} isn't gone, so it can't be renamed or dropped"
-      :out_of_range(name, min, max) =>
-        "the range of {name} is from {schema.value_text(min)} to {schema.value_text(max)}"
-    }
+pub fn Mistake.explain(self) -> Text {
+  match self {
+    :malformed(word) => "\"{word}\" isn't NAME=@NAME, GROUP=drop or GROUP.NAME=NUMBER, "
+      + "with at most 9 decimal places and under 9.2e9"
+    :repeated(name) => "there's more than one word for {name}"
+    :not_in_old(name) => "there's no {name} to rename or drop"
+    :not_in_new(name) => "there's no {name} in the schema that was given"
+    :not_new(name) => "{name} isn't new, so nothing can be renamed to it"
+    :not_gone(name) => "{name} isn't gone, so it can't be renamed or dropped"
+    :out_of_range(name, min, max) =>
+      "the range of {name} is from {schema.value_text(min)} to {schema.value_text(max)}"
   }
 }
 
