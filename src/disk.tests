@@ -156,10 +156,9 @@ fn count_copies(in_force: InForce) -> Int {
 fn expect_concluded(in_force: InForce) {
   _ = open_to_edit("store")
   expect io.list_names("store") == ["a.params", "b.params", "c.params", "schema.json"]
-
-  // If only the switch's last sync failed, this may bring back a file, which is then used again.
   Disk.restart(each(0..3))
   expect count_copies(in_force) == 3
+  for id in 0..3 { expect files()[id] == expected_file(in_force, id) }
 }
 
 test "a switch replaces the schema and the given slots, and leaves no other file" {

@@ -3,7 +3,7 @@
 //  1. Write upgrading.to, which is the new schema, and upgrading.from, which is the old one.
 //  2. Write the new copies as upgrading.a, upgrading.b and upgrading.c.
 //  3. Rename upgrading.to over schema.json. From here on, the new schema is in force.
-//  4. Remove upgrading.from, and rename each new copy over the old one.
+//  4. Rename each new copy over the old one, and then remove upgrading.from.
 //
 // There are three whole copies of the values in force at every step. A run that finds any of these
 // files removes them if step 3 wasn't reached, and otherwise does step 4.
@@ -67,14 +67,20 @@ fn Store.find_upgrade(edit self, current: [u8]) {
   names = @folder.list_names()
   has_to = names.has(to_name)
   has_from = names.has(from_name)
-  if not (has_to or has_from or [0, 1, 2].any(id => names.has(staged_name(id)))) { return }
+  staged = [names.has(staged_name(0)), names.has(staged_name(1)), names.has(staged_name(2))]
+  if not (has_to or has_from or staged.has(true)) { return }
 
-  // Either of these shows that step 3 wasn't reached. So that's still known if one of the two files
-  // is lost, or if schema.json has been edited since.
-  is_old = has_to or (has_from and @came_from(current))
-  in_force: InForce = if is_old { :old_schema } else { :new_schema }
+  in_force = judge(has_to, has_from and @came_from(current), staged)
   @unfinished_upgrade = in_force
   @unreported.push("params: an upgrade was interrupted, and {in_force.clause}")
+}
+
+// There are two signs that step 3 wasn't reached, so that it's still known if one file is lost or
+// schema.json is edited. The second doesn't count once step 4 has moved a copy, which shows as a
+// gap at the start: the copies are staged and moved from a to c, and only removed from c to a.
+fn judge(has_to: Bool, is_schema_as_before: Bool, staged: [Bool; 3]) -> InForce {
+  has_moved_a_copy = staged is [false, _, true]
+  if has_to or (is_schema_as_before and not has_moved_a_copy) { :old_schema } else { :new_schema }
 }
 
 fn Store.came_from(edit self, current: [u8]) -> Bool {
@@ -109,17 +115,20 @@ fn Store.conclude_upgrade(edit self, in_force: InForce) {
 
 // The new copies go first, since they'd be taken to be in force if they were left by themselves.
 fn Store.undo_upgrade(self) {
-  for id in 0..3 { @folder.remove(staged_name(id)) }
+  for id in reverse 0..3 { @folder.remove(staged_name(id)) }
   @folder.remove(from_name)
   @folder.remove(to_name)
 }
 
+// A run that was killed may have left a rename unsynced. So this syncs first, and upgrading.from
+// stays until the end, to make sure that a later run gets here.
 fn Store.finish_upgrade(self) {
-  @folder.sync()  // A run that was killed may have renamed the schema, and not synced that.
-  @folder.remove(from_name)
+  @folder.sync()
   for id in 0..3 {
     if @folder.exists(staged_name(id)) { @folder.rename(staged_name(id), file_name(id)) }
   }
+
+  @folder.remove(from_name)
 }
 
 // Until an upgrade is concluded, a write could go to a file that's about to be replaced.
