@@ -88,3 +88,39 @@ assert (done.returncode, done.stdout) == (0, "g1023: stored generation 4\n")
 for letter, contents in held.items():
     with open(f"store/{letter}.params", "rb") as file:
         assert file.read()[:-BLOCK] == contents[:-BLOCK]
+
+# An upgrade that renames and moves every group, reverses its parameters, and renames 50 of them.
+# The last parameter is dropped for a new one.
+for letter in "abc":
+    with open(f"store/{letter}.params", "wb") as file:
+        file.write(image)
+
+
+def write_new_schema(prefix, new_names):
+    parameters = [{"name": name, "default": 0, "min": -2000, "max": 2000} for name in new_names]
+    groups = [
+        {"name": f"{prefix}{slot}", "slot": (slot + 1) % GROUPS, "parameters": parameters}
+        for slot in range(GROUPS)
+    ]
+    with open("new.json", "w") as file:
+        json.dump({"groups": groups}, file)
+
+
+write_new_schema("g", [f"q{i}" for i in range(PARAMETERS)])
+done = run("upgrade", "new.json")
+assert (done.returncode, done.stdout) == (1, "")
+assert done.stderr.count("is new, so give it a value") == GROUPS * PARAMETERS
+
+carried = {f"q{i}" if i < 50 else f"p{i}": i for i in reversed(range(PARAMETERS - 1))}
+write_new_schema("h", [*carried, "extra"])
+words, lines, dropped, values = [], "", "", []
+for slot in range(GROUPS):
+    words += [f"h{slot}=@g{slot}", f"h{slot}.extra=7", *[f"h{slot}.q{i}=@p{i}" for i in range(50)]]
+    lines += f"h{slot}: stored generation 2\n"
+    dropped += f"dropped g{slot}.p499 = {slot - 499}\n"
+    values += [*[f"h{slot}.{name} = {slot - i}\n" for name, i in carried.items()], f"h{slot}.extra = 7\n"]
+
+done = run("upgrade", "new.json", *words)
+assert (done.returncode, done.stdout, done.stderr) == (0, lines + dropped, ""), done.stderr[-500:]
+done = run("check")
+assert (done.returncode, done.stdout, done.stderr) == (0, "".join(values), ""), done.stderr[-500:]

@@ -90,3 +90,30 @@ for i in $(seq 11 2 99); do
   if grep -q corrupt err; then fail "a kill was reported as corruption"; fi
   was=$now
 done
+
+# An upgrade keeps the files' permissions, and NEW may be a pipe.
+cp store/schema.json radar.json
+sed 's/"radar"/"altimeter"/; s/"slot": 0/"slot": 3/; s/"slot": 1/"slot": 0/' radar.json > altimeter.json
+expect_exit 0 boot
+cp out radar.values
+sed 's/^radar/altimeter/' out > altimeter.values
+chmod 600 store/b.params
+cat altimeter.json | expect_exit 0 upgrade /dev/stdin altimeter=@radar
+[ "$(stat -c %a store/b.params)" = 600 ]
+cmp store/schema.json altimeter.json
+
+# An upgrade that's killed at any time leaves one schema with all of its values.
+was=altimeter
+for i in $(seq 1 45); do
+  if [ $was = radar ]; then next=altimeter; else next=radar; fi
+  timeout -s KILL "0.0$((i / 10))$((i % 10))" "$PROGRAM" store upgrade $next.json $next=@$was \
+    > /dev/null 2>&1 && cmp store/schema.json $next.json
+  if cmp -s store/schema.json $next.json; then was=$next; fi
+  expect_exit 0 boot
+  cmp store/schema.json $was.json
+  diff $was.values out
+  if grep -qv 'an upgrade was interrupted' err; then fail "a kill cost a copy"; fi
+  cmp -n $((4 * 4096)) store/a.params store/b.params  # a is still longer than the four slots in use
+  cmp store/b.params store/c.params
+  if ls store | grep upgrading; then fail "the boot left an upgrade's files"; fi
+done
