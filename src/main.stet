@@ -317,6 +317,8 @@ fn upgrade_to(new_path: Path, path: Path, words: [Text]) -> Outcome {
 }
 
 fn carry_over(edit store: Store, contents: [u8], new_groups: [Group], words: [Text]) -> Outcome {
+  proved require schema.have_own_slots(new_groups)
+
   // The copies are read again, to see what the repair really left.
   var decisions = List<Decision>()
   for group in copy store.groups { decisions.push(voting.decide(group, store.read(group.slot))) }

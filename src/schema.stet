@@ -37,13 +37,15 @@ fn is_name(text: Str) -> Bool {
   not text.is_empty() and text.bytes.all(byte => byte.is_letter() or byte.is_digit() or byte == '_')
 }
 
-pub fn parse(contents: [u8]) -> List<Group> {
-  // No two groups share a slot, where writing one would destroy the other.
-  claim if succeeds {
-    every j in 0..result.size {
-      every i in 0..j { result[i].slot != result[j].slot }
-    }
+// No two groups share a slot, where writing one would destroy the other.
+pub spec fn have_own_slots(groups: [Group]) -> Bool {
+  every j in 0..groups.size {
+    every i in 0..j { groups[i].slot != groups[j].slot }
   }
+}
+
+pub fn parse(contents: [u8]) -> List<Group> {
+  claim if succeeds { have_own_slots(result) }
 
   schema = json.decode_strict<Schema>(contents)
   var names = Set<Text>(), slots = Set<Int>()

@@ -40,8 +40,35 @@ pub fn Words.old_parameter_name(self, group: Str, parameter: Str) -> Text {
   @renames.get(full_name(group, parameter)) else parameter
 }
 
+// Each rename and each value comes from a word with that name.
+pub spec fn were_given(words: Words, texts: [Text]) -> Bool {
+  (every name, old_name in words.renames {
+    any text in texts {
+      text.cut('=') is (left, some(right)) and left == name and right.strip_prefix("@") == old_name
+    }
+  })
+    and every name, value in words.values {
+      any text in texts {
+        text.cut('=') is (left, some(right)) and left == name and Value.read(right) == value
+      }
+    }
+}
+
+pub spec fn are_in_range(words: Words, group: Group) -> Bool {
+  every parameter in group.parameters {
+    if words.values.get(full_name(group.name, parameter.name)) is some(value) {
+      parameter.min <= value <= parameter.max
+    }
+  }
+}
+
 // Reads the words, and checks all that doesn't depend on the stored values.
 pub fn parse(texts: [Text], old_groups: [Group], new_groups: [Group]) -> Words {
+  claim if succeeds { were_given(result, texts) }
+  claim if succeeds {
+    every group in new_groups { are_in_range(result, group) }
+  }
+
   words = split(texts)
   words.check_names(names_in(old_groups), names_in(new_groups))
   words.check_ranges(new_groups)
@@ -49,6 +76,8 @@ pub fn parse(texts: [Text], old_groups: [Group], new_groups: [Group]) -> Words {
 }
 
 fn split(texts: [Text]) -> Words {
+  claim if succeeds { were_given(result, texts) }
+
   var words = Words {}, seen = Set<Text>()
   for text in texts {
     (name, some(rest)) = text.cut('=') else fail Mistake.malformed(text)
@@ -107,6 +136,8 @@ fn Words.check_names(self, old_names: Set<Text>, new_names: Set<Text>) {
 }
 
 fn Words.check_ranges(self, new_groups: [Group]) {
+  claim succeeds == every group in new_groups { are_in_range(self, group) }
+
   for group in new_groups {
     for parameter in group.parameters {
       name = full_name(group.name, parameter.name)
