@@ -46,7 +46,11 @@ claim before repair.lift_hold(decision) {
   }
 }
 
-// These have their own claims about what they write, or else touch only the note.
+// Only `carry_over` replaces the schema.
+claim never uses Store.switch_schema except [carry_over]
+
+// These have their own claims about what they write, or else touch only the note or what an upgrade
+// has left.
 claim never uses files except [
   files.read,
   io.Folder.open_to_edit,
@@ -69,6 +73,7 @@ spec fn was_read(decision: Decision) -> Bool {
 claim before repair.repair(_) { has_reported() }
 claim before repair.lift_hold(_) { has_reported() }
 claim before update.apply(_, _, _) { has_reported() }
+claim before Store.switch_schema(_, _, _) { has_reported() }
 claim before io.write_stdout(output) { output.is_empty() or has_reported() }
 
 spec fn has_reported() -> Bool {
@@ -302,6 +307,16 @@ fn update_group(edit store: Store, group_name: Str, words: [Text]) -> Outcome {
 }
 
 fn upgrade_to(new_path: Path, path: Path, words: [Text]) -> Outcome {
+  claim not carry_over called
+    or (succeeds and last carry_over(_, _, _, _) returned outcome and outcome == result)
+
+  // The bytes that were read from NEW are the ones that were parsed, and are passed on as they are.
+  claim before carry_over(_, contents, groups, given) {
+    given == words
+      and (any disk.read_schema(_) returned had { had == contents })
+      and any schema.parse(parsed) returned found { parsed == contents and found == groups }
+  }
+
   // NEW is read before the lock is taken, since it may be a slow pipe.
   contents = disk.read_schema(new_path)
   new_groups = schema.parse(contents) catch e {
@@ -319,23 +334,46 @@ fn upgrade_to(new_path: Path, path: Path, words: [Text]) -> Outcome {
 fn carry_over(edit store: Store, contents: [u8], new_groups: [Group], words: [Text]) -> Outcome {
   proved require schema.have_own_slots(new_groups)
 
-  // The copies are read again, to see what the repair really left.
-  var decisions = List<Decision>()
-  for group in copy store.groups { decisions.push(voting.decide(group, store.read(group.slot))) }
-  store.print_unreported()
+  // The switch goes by a plan for these words, made from what was read for each of the old groups.
+  claim before Store.switch_schema(_, new_schema, slots) {
+    new_schema == contents and any upgrade.plan(decisions, groups, given) returned planned {
+      groups == new_groups
+        and given == words
+        and (any read_again(_) returned found { found == decisions })
+        and slots == planned.slots(old store.groups)
+    }
+  }
+
+  // The plan is printed just if the new schema is known to be in force, as it is for exit code 0.
+  claim not Store.switch_schema returned some(:new_schema)
+    or (last upgrade.plan(_, _, _) returned planned and result.output == report.upgraded(planned))
+  claim Store.switch_schema returned some(:new_schema)
+    or (result.output == "" and result.status.exit_code != 0)
+  claim store.problems.is_empty() or result.status.exit_code == 4
+
+  decisions = read_again(edit store)
   if not store.problems.is_empty() { return refuse([:file_failed]) }
 
   plan = upgrade.plan(decisions, new_groups, words) catch e { return refuse(e.obstacles) }
   in_force = store.switch_schema(contents, plan.slots(store.groups))
-  if store.problems.is_empty() {
-    return Outcome { output: report.upgraded(plan), status: :healthy }
+  output = if in_force is some(:new_schema) { report.upgraded(plan) } else { "" }
+  if in_force is some(:new_schema) and store.problems.is_empty() {
+    return Outcome { output, status: :healthy }
   }
 
   io.print_error(report.failed_upgrade(in_force))
-  Outcome {
-    output: if in_force is some(:new_schema) { report.upgraded(plan) } else { "" },
-    status: :disk_failed,
-  }
+  Outcome { output, status: :disk_failed }
+}
+
+// Decides each group from what the repair really left.
+fn read_again(edit store: Store) -> List<Decision> {
+  claim result.size == store.groups.size and store.groups == old store.groups
+  claim every i, decision in result { decision.group == store.groups[i] and was_read(decision) }
+
+  var decisions = List<Decision>()
+  for group in copy store.groups { decisions.push(voting.decide(group, store.read(group.slot))) }
+  store.print_unreported()
+  decisions
 }
 
 fn refuse(obstacles: [Obstacle]) -> Outcome {

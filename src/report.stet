@@ -147,8 +147,14 @@ pub fn repairs(group: Group, repaired: [CopyId]) -> Text {
   "{group.name}: repaired {repaired.map(id => voting.letter(id)).join(", then ")}"
 }
 
+spec fn line_that_drops(dropped: Dropped) -> [u8] {
+  "dropped {dropped.group}.{dropped.parameter} = " + schema.value_text(dropped.value) + "\n"
+}
+
 // Returns a line for each group of the new schema, and then one for each value that was dropped.
 pub fn upgraded(plan: Plan) -> Text {
+  claim result.ends_with(plan.dropped.flat_map(dropped => line_that_drops(dropped)))
+
   plan.entries.map(entry => entry_line(entry)).join("")
     + plan.dropped.map(dropped => dropped_line(dropped)).join("")
 }

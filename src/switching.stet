@@ -26,6 +26,25 @@ pub fn read_schema(path: Path) -> List<u8> { io.read(path) }
 
 // Returns the schema that's in force afterwards, or none if a failure has left that unknown.
 pub fn Store.switch_schema(edit self, new_schema: [u8], slots: Slots) -> InForce? {
+  // The schema is only replaced once all five files are on the disk, and no copy is replaced
+  // before.
+  claim before io.Folder.rename(_, from, to) {
+    (from == to_name and to == schema_name and has_staged(new_schema, slots))
+      or has_replaced_schema()
+  }
+
+  claim before Store.conclude_upgrade(_, in_force) {
+    if in_force is :new_schema { has_replaced_schema() } else { io.Folder.rename never called }
+  }
+
+  claim match result {
+    some(:new_schema) => has_replaced_schema()
+    some(:old_schema) => io.Folder.rename never called
+    none => io.Folder.rename failed _
+  }
+
+  claim never uses files except [Store.stage_upgrade, io.Folder.rename, Store.conclude_upgrade]
+
   @stage_upgrade(new_schema, slots) catch e {
     @report_problem(e.unquoted())
     @conclude_upgrade(:old_schema)
@@ -43,7 +62,41 @@ pub fn Store.switch_schema(edit self, new_schema: [u8], slots: Slots) -> InForce
   :new_schema
 }
 
+spec fn has_staged(new_schema: [u8], slots: Slots) -> Bool {
+  any Store.stage_upgrade(_, contents, given) returned _ {
+    contents == new_schema and given == slots
+  }
+}
+
+spec fn has_replaced_schema() -> Bool {
+  any io.Folder.rename(_, from, to) returned _ { from == to_name and to == schema_name }
+}
+
+spec fn was_written(name: Str) -> Bool {
+  any io.Folder.stage(_, _, _, at) returned _ { at == name }
+}
+
 fn Store.stage_upgrade(edit self, new_schema: [u8], slots: Slots) {
+  // A copy is only staged after the two files that show that it isn't in force yet. It has the
+  // given blocks, and in every other slot the bytes that were just read from that copy.
+  claim before io.Folder.stage(_, _, contents, at) {
+    (at == to_name and contents == new_schema)
+      or at == from_name
+      or (was_written(to_name)
+        and was_written(from_name)
+        and last Store.read_whole_blocks(_, id) returned had
+        and at == staged_name(id)
+        and differs_only_in_slots(contents, had, slots))
+  }
+
+  claim if succeeds {
+    was_written(to_name)
+      and was_written(from_name)
+      and every id in 0..3 { was_written(staged_name(id)) }
+  }
+
+  claim never uses files except [files.read, Store.settle, io.Folder.stage]
+
   @settle()
   @folder.stage(schema_name, new_schema, at: to_name)
   @folder.stage(schema_name, @folder.read(schema_name), at: from_name)
@@ -53,9 +106,26 @@ fn Store.stage_upgrade(edit self, new_schema: [u8], slots: Slots) {
   }
 }
 
-fn with_slots(take had: List<u8>, slots: Slots) -> List<u8> {
-  var contents = had
+spec fn differs_only_in_slots(contents: [u8], had: [u8], slots: Slots) -> Bool {
+  every at in 0..1024 * 4096 {
+    byte_at(contents, at)
+      == if slots[at / 4096] is some(block) { block[at % 4096] } else { byte_at(had, at) }
+  }
+}
+
+fn with_slots(take contents: List<u8>, slots: Slots) -> List<u8> {
+  claim differs_only_in_slots(result, old contents, slots)
+
   for slot in 0..schema.slot_count {
+    invariant every at in 0..1024 * 4096 {
+      byte_at(contents, at)
+        == if at / 4096 < slot and slots[at / 4096] is some(block) {
+          block[at % 4096]
+        } else {
+          byte_at(old contents, at)
+        }
+    }
+
     if slots[slot] is some(block) { contents = with_block(contents, slot, block) }
   }
 
