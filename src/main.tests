@@ -1071,7 +1071,11 @@ test "an upgrade is refused with 4 if a copy can't be read or repaired" with sce
       if is_full { fake.free_bytes = 0 } else { fake.denied = [path_of(2)] }
     })
 
-    expect_refusal(upgrade_command, 4, "couldn't be read or written, so the old schema is in force")
+    expect_refusal(
+      upgrade_command,
+      4,
+      "couldn't be read or written, so this run's old schema is in force",
+    )
   })
 }
 
@@ -1231,6 +1235,15 @@ test "a set after an interrupted upgrade goes by the schema that's in force" wit
     expect run_command("store check") == CommandResult {
       stdout: "gains.kp = {if is_new { 40 } else { 50 }}\ngains.ki = 7\nradar.bias = 0.5\n",
     }
+  })
+}
+
+test "an upgrade is refused while an earlier one can't be finished or undone" with scenarios {
+  with_next_schema(() => {
+    _ = fail_upgrade([each(0..max_upgrade_changes), 0, 0])
+    if run_command("store check").exit_code == 0 { return }
+    main_host().edit_disk(fake => fake.failing_changes = [0])
+    expect_refusal(upgrade_command, 4, "so this run's old schema is in force")
   })
 }
 

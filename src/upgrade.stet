@@ -19,7 +19,7 @@ pub type Obstacle =
 
 pub fn Obstacle.explain(self) -> Text {
   match self {
-    :file_failed => "a file couldn't be read or written, so the old schema is in force"
+    :file_failed => "a file couldn't be read or written, so this run's old schema is in force"
     :not_repaired(group) => "a copy of {group} couldn't be read or repaired"
     :held(group) => "{group} is held, so widen its range or set all of its parameters first"
     :lost(group) =>
