@@ -67,11 +67,14 @@
   So if a renamed parameter's value is outside its new range, give a value in place of the rename.
 - A group that was never set may be renamed or dropped, and its parameters renamed. It can't be given
   values.
+- A word that begins with a dash is taken for an option, and so gives exit code 2, as it does for `set`.
 - An upgrade leaves a slot that neither schema uses as it is.
 - An upgrade whose write fails still prints its output if the new schema is known to be in force.
 - `boot`, `set` and `upgrade` begin by finishing or undoing an interrupted upgrade. If that fails, they
   write nothing else. `check` reports it, prints the values that a boot would, and counts it as
   something to repair.
 - Editing schema.json by hand after an interrupted upgrade doesn't change whether it's finished or
-  undone, and the edit is kept. But putting back the exact old schema undoes an upgrade that has only
-  just replaced it.
+  undone, and the edit is kept. But putting back the exact old schema undoes an upgrade that hasn't
+  yet replaced a copy.
+- The names upgrading.to, upgrading.from, upgrading.a, upgrading.b and upgrading.c in the folder are the
+  program's own. Every run lists the folder to look for them, and exits with 2 if it can't.

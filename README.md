@@ -27,18 +27,19 @@ Build it with `stet release -o out/params`. Then, with out/ on your PATH:
 | `boot` | Chooses each group's values, repairs the copies and prints the values |
 | `check` | The same, but changes nothing |
 | `set GROUP NAME=VALUE...` | Repairs as `boot` does, and then writes one group to a.params, b.params and c.params in turn |
+| `upgrade NEW [WORD...]` | Repairs as `boot` does, and then carries the stored values over to the schema in the file NEW |
 
 Values go to standard output, and the report to standard error. Runs take turns by locking the folder.
-`check` prints nothing until its turn is over, so a slow reader holds nobody up. `boot` and `set` report
-before they write, during their turn.
+`check` prints nothing until its turn is over, so a slow reader holds nobody up. The other commands
+report before they write, during their turn.
 
 | Exit code | Meaning |
 |-|-|
 | 0 | All is well, or has been repaired |
-| 1 | `check` found something to repair, `boot` left a group held, or `set` was refused |
-| 2 | The command line, the folder or the schema can't be used |
+| 1 | `check` found something to repair, `boot` left a group held, or `set` or `upgrade` was refused |
+| 2 | The command line, the folder, the schema or NEW can't be used |
 | 3 | `boot` or `check` used defaults. This comes before 1 and 4 |
-| 4 | A file couldn't be read or written. Values are still printed. `set` says whether it stored them. This comes before 1 |
+| 4 | A file couldn't be read or written. Values are still printed. `set` says whether it stored them, and `upgrade` which schema is in force. This comes before 1 |
 | 5 | The output was lost |
 
 FOLDER/schema.json lists the groups, as in [the example](example/schema.json). Each has a slot from 0
@@ -69,7 +70,44 @@ generation after the one in that line. A `set` of only some of them is refused.
 Each write is noted first in FOLDER/writing.json, which is how a torn copy is told from a corrupt one.
 Without that note, the generations can still show an interrupted update. It has no say in the vote.
 
+## Upgrading the schema
+`upgrade` matches groups, and the parameters within one, by name. Their order, slots, ranges and
+defaults may change. The words come in any order, with at most one for each group or parameter.
+
+| Word | What it does |
+|-|-|
+| `altimeter=@radar` | Renames a group. The first name must be new, and the second gone |
+| `altimeter.offset_m=@bias_m` | Likewise renames a parameter, within its group |
+| `descent.kf=0.3` | Gives a value. In a stored group, it's needed for each parameter that's new or whose value is outside its new range. It's allowed nowhere else |
+| `radar=drop` | Gives up a group that NEW lacks. It's needed if that has stored values and isn't renamed |
+
+    $ sed 's/radar/altimeter/; s/kd/kf/' lander/schema.json > v2.json
+    $ params lander upgrade v2.json descent.kf=0.1 2> /dev/null
+    descent: stored generation 2
+    altimeter: using defaults
+    touchdown: using defaults
+    dropped descent.kd = 0.3
+
+A stored group is **unchanged** if its name, slot and list of parameters are the same, and its values
+fit. Any other that's kept gets its next generation. A group that's new or was never set uses its
+defaults, and its blocks are blanked, as are those of a freed slot. schema.json gets NEW's exact bytes.
+
+An upgrade is refused if a word is wrong or missing, or no generation is left. It names all the missing
+words at once. It's also refused while a group is held, or uses its defaults though a copy isn't blank.
+
+The new schema and copies are first written beside the old ones, as FOLDER/upgrading.*, and one rename
+of schema.json puts them in force. After a cut or a failure, the next boot removes those files if that
+rename wasn't reached, and otherwise moves them into place. It needs neither NEW nor the words, and says:
+
+    params: an upgrade was interrupted, and the new schema is in force
+
+src/switching.stet has the steps.
+
 ## Limits
+- An upgrade needs room for a second set of copies and for both schemas, and an atomic rename.
+- After an interrupted upgrade, boot before you restore or remove files. It survives the loss of any
+  one of them but schema.json, but the upgrading.* files may have the only copies of the values in force.
+- An upgrade that's cut off before it prints never lists its dropped values, even if a boot finishes it.
 - A copy that holds other parameters never makes a group held, since its generation can't be compared.
   So if a group's parameters are edited while one file suits the edit, repair overwrites the other two.
 - A held group has at most one copy of the values in use, until it's set or its range is widened.
@@ -107,10 +145,25 @@ and that nothing else damages them.
   that's stored is above the one that held it. Apart from such a `set`, an out-of-range copy that's newer
   than the chosen values is only overwritten if two good copies outvote it.
 - A write in place is of one block, and is then synced. A file that's saved whole has the bytes that
-  were read from it in every other slot. A block is only written once that's been noted.
+  were read from it in every other slot. A repair or an update only writes a block once that's been
+  noted.
 
 † Unless a torn block, or a vote among blocks that differ, passes the CRC-64 by chance with values
 that weren't there before.
+
+**Upgrading**
+- An upgrade that goes ahead carries every stored value over exactly, to the parameter with the same
+  name or one that a word renames it to, or else has a `dropped` line for it.
+- Each value that it stores is in its new range, and was either stored for that parameter or given for
+  it. So no default is stored, and nothing is clamped. A stored group gets its next generation, or else
+  keeps its name, slot and values.
+- It only goes ahead if each old group's copies, as read in that run, are all good and alike, or all blank.
+- Each new copy has the planned block in each new group's slot, blanks in the freed slots, and the bytes
+  that were read from that copy in the rest.
+- schema.json is only replaced, by NEW's bytes, once all three new copies are written, and no old copy
+  is replaced by a new one in that run until then.
+- Its output is only printed, and it only exits with 0, if schema.json was replaced. It exits with 4 if
+  any failure of a file was recorded.
 
 **Reporting**
 - `boot` and `check` print each chosen value once, under its own name, and mark just the defaults.
@@ -143,9 +196,14 @@ No index or arithmetic in the program's own code can fail.
   codes of `boot` and `check` other than 3.
 - That a valid `set` is accepted, that a bad schema is refused, and that the layout word changes with
   a group's names.
+- That an interrupted upgrade leaves all the old values or all the new ones. This covers how a later run
+  tells which schema is in force, which files it reads, and how it finishes or undoes the upgrade.
+- Which words an upgrade needs, accepts and refuses. Also that it drops no value that it could carry,
+  that it calls just the right groups unchanged, and the rest of what it prints.
 
 The tests kill the program, cut the power, tear writes and fail the disk on a simulated machine. The
 scripts in test/ use real files, real kills, a pipe that nobody reads, and the largest store.
 
 On that store, of 512,000 parameters, a healthy boot took 0.6 s and 100 MB. With a damaged copy of
-every group it took 8 s, and rebuilding every group took 32 s.
+every group it took 8 s, and rebuilding every group took 32 s. An upgrade that changed every group took
+1.4 s and 260 MB.
