@@ -155,8 +155,8 @@ that weren't there before.
 - An upgrade that goes ahead carries every stored value over exactly, to the parameter with the same
   name or one that a word renames it to, or else has a `dropped` line for it.
 - Each value that it stores is in its new range, and was either stored for that parameter or given for
-  it. So no default is stored, and nothing is clamped. A stored group gets its next generation, or else
-  keeps its name, slot and values.
+  it. So no default is stored, and nothing is clamped. A group that's carried over gets its next
+  generation, or else keeps its name, slot and values.
 - It only goes ahead if each old group's copies, as read in that run, are all good and alike, or all blank.
 - Each new copy has the planned block in each new group's slot, blanks in the freed slots, and the bytes
   that were read from that copy in the rest.

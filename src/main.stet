@@ -309,6 +309,7 @@ fn update_group(edit store: Store, group_name: Str, words: [Text]) -> Outcome {
 fn upgrade_to(new_path: Path, path: Path, words: [Text]) -> Outcome {
   claim not carry_over called
     or (succeeds and last carry_over(_, _, _, _) returned outcome and outcome == result)
+  claim carry_over called or fails or (result.output == "" and result.status.exit_code == 2)
 
   // The bytes that were read from NEW are the ones that were parsed, and are passed on as they are.
   claim before carry_over(_, contents, groups, given) {
