@@ -1,8 +1,8 @@
 # Notes
 
 ## Open questions
-- Should a boot that finishes an interrupted upgrade list the dropped values? Today only `upgrade` lists
-  them, once it knows that the new schema is in force. If it's cut off before it prints, they aren't listed.
+- Should `load` refuse a line that `boot` marked `# default`? Today the mark is a comment like any other.
+  So the value is stored, as if it had been given to `set`, and is no longer reported as a default.
 
 ## Rules that must always hold
 1. Related parameters always come from one update, and are within their allowed ranges.
@@ -13,24 +13,26 @@
 5. Repair starts with the weakest copy, and never overwrites the last good copy of a group.
 6. Any use of defaults is reported.
 7. An out-of-range copy that's newer than the chosen values is only overwritten if two good copies
-   outvote it, or if I set that whole group.
+   outvote it, or if I set or load that whole group.
 8. Reading a `check` slowly holds nobody up.
 9. However an upgrade is interrupted, I get the old schema with all the old values, or the new schema with
    all the new ones, and never a mix.
 10. A finished upgrade carries every stored value over exactly, to the same or the renamed parameter, or
     lists it as dropped.
+11. A load stores all of FILE's values for that group, exactly and as one update, or none of them.
+12. A load changes no other group's values.
 
 ## Other rules
 - An update that reached only the first copy is undone, since the other two still agree. So restoring
   two files from one backup also undoes later updates.
 - One good copy is trusted, even a file from another store. The boot reports "no majority", and exits
   with 0 once it has repaired the others.
-- Defaults are never written. A lost group is reported at every startup until someone sets it, and its
-  damaged copies stay as evidence.
+- Defaults are never written, unless they're given as values. A lost group is reported at every startup
+  until someone sets or loads it, and its damaged copies stay as evidence.
 - schema.json stands in for a table in the lander's ROM. There's one copy of it, with no checksum, and
   without it a boot prints no values.
-- A run waits for its turn with no time limit. So a `boot`, a `set` or an `upgrade` whose report isn't
-  being read can hold up the others.
+- A run waits for its turn with no time limit. So a `boot`, `set`, `load` or `upgrade` whose report
+  isn't being read can hold up the others.
 - A group isn't repaired or updated while any of its copies is unreadable, since that one may have the
   latest update. To give up on a file, remove it, and the next boot makes it again.
 - While a copy is unreadable, an interrupted update is only called kept or dropped if the other two
@@ -60,6 +62,13 @@
   that, as when a group's first update was dropped, it's usually reported as corrupt.
 - The padding after a group's values isn't checked or repaired.
 - Whatever a file has after its last slot, at 4 MB, is ignored, and is dropped if it's saved whole.
+- A load reads all of FILE, and checks its form, before it opens the store. So a slow pipe holds nobody
+  up. If FILE is malformed or has no line for GROUP, nothing is reported or repaired, and the exit code
+  is 1 whatever state the folder is in. A malformed line is named even if GROUP has no line.
+- In every line of FILE, a name is letters, digits and underscores, and a number has at most 9 decimal
+  places and is within ±9.2 billion. So another group's `1e10` is malformed, though its ranges, unknown
+  names and repeats don't matter.
+- A comment in FILE may have any bytes. Outside one, a byte order mark or a CR with no LF is malformed.
 - An upgrade reads NEW before it waits for its turn. It then reports and repairs before it looks at its
   words, so one that's refused for a word has still repaired the store.
 - Any file that fails before an upgrade starts, even the note, refuses it with exit code 4.
@@ -70,9 +79,9 @@
 - A word that begins with a dash is taken for an option, and so gives exit code 2, as it does for `set`.
 - An upgrade leaves a slot that neither schema uses as it is.
 - An upgrade whose write fails still prints its output if the new schema is known to be in force.
-- `boot`, `set` and `upgrade` begin by finishing or undoing an interrupted upgrade. If that fails, they
-  write nothing else. `check` reports it, prints the values that a boot would, and counts it as
-  something to repair.
+- `boot`, `set`, `load` and `upgrade` finish or undo an interrupted upgrade when they open the store. If
+  that fails, they write nothing else. `check` reports it, prints the values that a boot would, and
+  counts it as something to repair.
 - Editing schema.json by hand after an interrupted upgrade doesn't change whether it's finished or
   undone, and the edit is kept. But putting back the exact old schema undoes an upgrade that hasn't
   yet replaced a copy.
