@@ -33,7 +33,7 @@ Duplicate is Shown {
   }
 }
 
-fn is_name(text: Str) -> Bool {
+pub fn is_name(text: Str) -> Bool {
   not text.is_empty() and text.bytes.all(byte => byte.is_letter() or byte.is_digit() or byte == '_')
 }
 

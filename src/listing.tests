@@ -1,0 +1,110 @@
+test "a group's lines become words, in the listing's order" {
+  contents =
+    "radar.scale = 1.01\ngains.ki = -0.04\ngains2.kp = 4\nGains.kp = 5\ngains.kp = 1  # default\n"
+  expect words_for("gains", contents) == ["ki=-0.04", "kp=1"]
+  expect words_for("radar", contents) == ["scale=1.01"]
+}
+
+test "a number is passed on as it was written" {
+  number = each("+1", ".5", "1.", "-1e-9", "1.5E3", "0.1000000000", "9223372036.854775807")
+  expect words_for("gains", "gains.kp = {number}") == ["kp={number}"]
+}
+
+test "a repeated line is left for set to refuse" {
+  expect words_for("gains", "gains.kp = 1\ngains.kp = 1") == ["kp=1", "kp=1"]
+}
+
+test "a listing needs a line for the group" {
+  contents = each("", "\n", " \t\r\n", "# gains.kp = 1", "gain.kp = 1", "radar.gains = 1")
+  expect words_for("gains", contents) fails Mistake.no_lines("gains")
+}
+
+test "the first malformed line is named, whichever group is loaded" {
+  line = each(
+    "gains",
+    "gains.kp",
+    "gains.kp 1",
+    "gains.kp =",
+    "gains.kp = # 1",
+    "gains.kp # = 1",
+    "= 1",
+    "kp = 1",
+    ".kp = 1",
+    "gains. = 1",
+    "gains .kp = 1",
+    "gains. kp = 1",
+    "gains.k p = 1",
+    "gains.k.p = 1",
+    "gains-2.kp = 1",
+    "gains.ké = 1",
+    "gains.kp == 1",
+    "gains.kp = 1 = 2",
+    "gains.kp = 1 2",
+    "gains.kp = - 1",
+    "gains.kp = 1,02",
+    "gains.kp = nan",
+    "gains.kp = 1e10",
+    "gains.kp = 0.0000000001",
+    "gains.kp = 1\rgains.ki = 2",
+    "gains.kp = 1\r# CR isn't a space",
+    "\u{c}",
+    "\u{a0}gains.kp = 1",
+    "dropped gains.kp = 1",
+    "gains: stored generation 1",
+  )
+  contents = "radar.bias = 1\r\n\n# a comment\n{line}\nalso malformed\n"
+  expect words_for(each("gains", "radar", "thrust"), contents) fails Mistake.malformed(4)
+}
+
+test "odd bytes are only allowed in a comment" {
+  odd: List<u8> = each([0xe9], [0], ['\r'], [0xef, 0xbb, 0xbf])
+  expect words_for("gains", concat(["gains.kp = 1 # ", odd])) == ["kp=1"]
+  expect words_for("gains", concat(["gains.kp = 1", odd])) fails Mistake.malformed(1)
+  expect words_for("gains", concat([odd, "gains.kp = 1"])) fails Mistake.malformed(1)
+}
+
+table Gap | text: Str {
+  empty   | ""
+  space   | " "
+  tab     | "\t"
+  mixed   | " \t  "
+}
+
+type GroupName = gains | gains2 | g
+
+// A line as someone might have typed it.
+data Typed { setting: (GroupName, u8, Value)?, gaps: [Gap; 4], comment: List<u8>?, has_cr: Bool }
+
+fn Typed.bytes(self) -> List<u8> {
+  var line = Text(@gaps[0].text)
+  if @setting is some((group, n, value)) {
+    line.add("{group}.p_{n}{@gaps[1].text}={@gaps[2].text}{schema.value_text(value)}")
+  }
+
+  line.add(@gaps[3].text)
+  comment = @comment else return line.into_bytes()
+  concat([line, "#", comment.filter(byte => byte != '\n')])
+}
+
+test "however a listing is laid out, it gives just the group's values" (
+  lines: List<Typed>,
+  has_last_ending: Bool,
+) {
+  var contents = List<u8>(), expected = List<Text>()
+  for i, line in lines {
+    contents.extend(line.bytes())
+    if i < lines.size - 1 or has_last_ending {
+      contents.extend(if line.has_cr { "\r\n" } else { "\n" })
+    }
+
+    if line.setting is some((:gains, n, value)) {
+      expected.push("p_{n}={schema.value_text(value)}")
+    }
+  }
+
+  if expected.is_empty() {
+    expect words_for("gains", contents) fails Mistake.no_lines("gains")
+  } else {
+    expect words_for("gains", contents) == expected
+  }
+}
