@@ -31,6 +31,8 @@ pub type Store {
   pub readonly unfinished_upgrade: InForce? = none,
 }
 
+pub fn read_listing(path: Path) -> List<u8> { io.read(path) }
+
 // Waits until no other run is changing the store.
 pub fn open_to_read(path: Path) -> Store { open(io.Folder.open_to_read(path), is_shared: true) }
 

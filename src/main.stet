@@ -6,6 +6,7 @@ import io
 import json
 import ./diagnosis { diagnose, fate }
 import ./disk { Store }
+import ./listing
 import ./medium { Medium, Write }
 import ./repair
 import ./report { Status }
@@ -25,6 +26,8 @@ type Command =
   | check  // print the values and what's wrong with the copies, and change nothing
   // boot, and then update one group, as in: set radar scale=1.02
   | set(group: Text, changes: Changes)
+  // set one group from a file of what boot or check printed, as in: load radar tuesday.txt
+  | load(group: Text, file: cli.File)
   // boot, and then carry the values over to a new schema, as in: upgrade v2.json altimeter=@radar
   | upgrade(new: cli.File, words: List<Text>)
 
@@ -306,6 +309,18 @@ fn update_group(edit store: Store, group_name: Str, words: [Text]) -> Outcome {
   }
 }
 
+fn load(listing_path: Path, path: Path, group_name: Str) -> Outcome {
+  // FILE is read before the lock is taken, since it may be a pipe from a boot of this same store.
+  contents = disk.read_listing(listing_path)
+  words = listing.words_for(group_name, contents) catch mistake {
+    io.print_error("params: not updated: {mistake}")
+    return Outcome { status: :refused }
+  }
+
+  var store = disk.open_to_edit(path)
+  set(edit store, group_name, words)
+}
+
 fn upgrade_to(new_path: Path, path: Path, words: [Text]) -> Outcome {
   claim not carry_over called
     or (succeeds and last carry_over(_, _, _, _) returned outcome and outcome == result)
@@ -394,6 +409,8 @@ fn run(options: Options) -> Outcome {
         and name == group
         and words == changes
         and outcome == result
+      :load(group, _) =>
+        last load(_, _, name) returned outcome and name == group and outcome == result
       :upgrade(_, given) =>
         last upgrade_to(_, _, words) returned outcome and words == given and outcome == result
     }
@@ -407,6 +424,7 @@ fn run(options: Options) -> Outcome {
       var store = disk.open_to_edit(path)
       set(edit store, group, changes)
     }
+    :load(group, file) => load(file.path(), path, group)
     :upgrade(new, words) => upgrade_to(new.path(), path, words)
   }
 }

@@ -1383,3 +1383,76 @@ test "any upgrade does as the model says, and names the words that it lacks" (
     expect checked.stderr.lines().all(line => line.ends_with("(a: blank, b: blank, c: blank)"))
   })
 }
+
+// The owner's cases for loads, which have a schema of their own.
+fn descent_schema() -> Text {
+  descent_json = group_json("descent", 0, [
+    parameter_json("kp", "0.8", "0", "5"),
+    parameter_json("ki", "0.05", "0", "1"),
+    parameter_json("kd", "0.2", "0", "2"),
+  ])
+  radar_json = group_json("radar", 1, [
+    parameter_json("bias_m", "0", "-10", "10"),
+    parameter_json("scale", "1", "0.9", "1.1"),
+  ])
+  "\{\"groups\": [{descent_json}, {radar_json}]}\n"
+}
+
+test "groups are loaded from saved and edited listings, and bad ones are refused" with scenarios {
+  with_empty_store(() => {
+    write_file("store/schema.json", descent_schema())
+    radar_lines = "radar.bias_m = -0.000000001\nradar.scale = 1.01\n"
+    write_file(
+      "tuesday.txt",
+      "descent.kp = 1.25\ndescent.ki = 0.04\ndescent.kd = 0.3\n{radar_lines}",
+    )
+    for group in ["descent", "radar"] {
+      result = run_command("store load {group} tuesday.txt")
+      expect result.exit_code == 0 and result.stdout == "{group}: stored generation 1\n"
+    }
+
+    write_file(
+      "edited.txt",
+      "# Wednesday\r\n\r\n\tdescent.kd=0.35   # was 0.3\r\ndescent2.kp = 4\r\n"
+        + "radar.scale = 7\r\n  descent.kp\t= 2.5",
+    )
+    expect run_command("store load descent edited.txt")
+      == CommandResult { stdout: "descent: stored generation 2\n" }
+
+    write_file("typo.txt", "descent.kp = 3\n\n# radar\nradar.scale = 1,02\ndescent.ki 0.5\n")
+    write_file("range.txt", "descent.kp = 3\ndescent.ki = 1.000000001\n")
+    expect_refusal(
+      "store load descent typo.txt",
+      1,
+      "params: not updated: line 4 isn't GROUP.NAME = NUMBER, with at most 9 decimal places and under 9.2e9",
+    )
+    expect_refusal("store load descent range.txt", 1, "the range of ki is from 0 to 1")
+    expect_refusal("store load radar range.txt", 1, "the listing has no line for radar")
+    expect_refusal("store load radar missing.txt", 2, "\"missing.txt\": no such file or folder")
+    expect run_command("store check") == CommandResult {
+      stdout: "descent.kp = 2.5\ndescent.ki = 0.04\ndescent.kd = 0.35\n{radar_lines}",
+    }
+  })
+}
+
+test "a listing that can't be used is refused before anything is repaired" with scenarios {
+  with_store(() => {
+    apply(:rebuilt_and_survivor)
+    write_file("saved.txt", "gains.kp = 60\nradar\n")
+    expect_refusal("store load gains saved.txt", 1, "and under 9.2e9")
+    write_file("saved.txt", "")
+    expect_refusal("store load gains saved.txt", 1, "the listing has no line for gains")
+    expect_refusal("store load gains store", 2, "it's a folder")
+    main_host().edit_disk(fake => fake.denied = ["saved.txt"])
+    expect_refusal("store load gains saved.txt", 2, "access is denied")
+  })
+}
+
+test "a line that's marked as a default is loaded like any other" with scenarios {
+  with_empty_store(() => {
+    write_file("saved.txt", run_command("store boot").stdout)
+    expect run_command("store load gains saved.txt").stdout == "gains: stored generation 1\n"
+    expect run_command("store boot").stdout
+      == "gains.kp = 1\ngains.ki = 2\nradar.bias = 0  # default\n"
+  })
+}
