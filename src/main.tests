@@ -1456,3 +1456,92 @@ test "a line that's marked as a default is loaded like any other" with scenarios
       == "gains.kp = 1\ngains.ki = 2\nradar.bias = 0  # default\n"
   })
 }
+
+// Returns how a command ends, and the files that it leaves, if it starts from these blocks.
+fn run_from(gains_blocks: [Block; 3], command: Str) -> (CommandResult, [List<u8>?; 3]) {
+  for id, block in gains_blocks { put(id, block, hit(radar(1, 0.5), id)) }
+  (run_command(command), files())
+}
+
+test "a load does just what a set of its lines does" with scenarios {
+  with_empty_store(() => {
+    start = each(
+      [gains(5, 50), gains(5, 50), gains(5, 50)],
+      [gains(6, 70), gains(5, 50), hit(gains(5, 50), 0)],
+      [blocks.blank(), blocks.blank(), blocks.blank()],
+      [gains(u64.max_value(), 50), gains(u64.max_value(), 50), blocks.blank()],
+      blocks_of(:two_newer),
+    )
+    group = each("gains", "thrust")
+    words = each("ki=-60 kp=6e1", "ki=1e-9", "kp=1 kp=1", "kp=1 kd=1", "ki=1 kp=101")
+    lines = words.words().map(word => "{group}.{word}\n").join("")
+    write_file("saved.txt", "radar.bias = 2\nradar.bias = 99\n{lines}radar.gone = 1\n")
+    expect run_from(start, "store load {group} saved.txt")
+      == run_from(start, "store set {group} {words}")
+  })
+}
+
+const load_command: Str = "store load gains saved.txt"
+
+// The listing has new values for radar too, which a load of gains mustn't store.
+fn with_listing(scene: fn()) {
+  with_store(() => {
+    write_file("saved.txt", "gains.kp = 60\nradar.bias = 2\ngains.ki = -60\n")
+    scene()
+  })
+}
+
+test "a load exits with 4 if a copy can't be read, as set does" with scenarios {
+  with_listing(() => {
+    main_host().edit_disk(fake => fake.denied = [path_of(2)])
+    expect_refusal(load_command, 4, "a copy of the group couldn't be read or repaired")
+  })
+}
+
+test "whatever fails during a load, it stores all of that group's values or none" with scenarios {
+  set_time_limit(120s)
+  with_listing(() => {
+    if each(false, true) { apply(:rebuilt_and_survivor) }
+    main_host().edit_disk(fake => fake.garbles_torn_writes = true)
+    loaded = simulate(() => run_command(load_command))
+    booted = run_command("store boot")
+    expect booted.exit_code == 0
+    expect booted.stdout == updated_values
+      or (booted.stdout == stored_values and loaded.stdout == "")
+  })
+}
+
+test "a load takes its turn with other commands" with scenarios {
+  set_time_limit(120s)
+  with_listing(() => {
+    write_file("next.json", next_schema())
+    other =
+      each("store check", "store set gains ki=7", "store load radar saved.txt", upgrade_command)
+    check_concurrent(load_command, other, reads: ["store check"])
+  })
+}
+
+test "any values that boot printed can be loaded back, one group at a time" (
+  kp: Value,
+  ki: Value,
+  bias: Value,
+) with scenarios {
+  widest = ["kp", "ki", "bias"].map(
+    name => parameter_json(name, "0", "-9223372036.854775808", "9223372036.854775807")
+  )
+  groups = [group_json("gains", 0, widest[..2]), group_json("radar", 1, widest[2..])]
+  with_store(() => {
+    write_file("store/schema.json", "\{\"groups\": [{groups.join(",")}]}")
+    expect run_command("store set gains kp={kp} ki={ki}").exit_code == 0
+    expect run_command("store set radar bias={bias}").exit_code == 0
+    saved = run_command("store boot").stdout
+    write_file("saved.txt", saved)
+
+    for id in 0..3 { put(id, gains(5, 50), radar(1, 0.5)) }
+    expect run_command(load_command) == CommandResult { stdout: "gains: stored generation 6\n" }
+    loaded = blocks.encode(Record { ..samples.record(6, 0), values: [kp, ki] })
+    for file in files() { expect file == loaded + radar(1, 0.5) }
+    expect run_command("store load radar saved.txt").exit_code == 0
+    expect run_command("store boot") == CommandResult { stdout: saved }
+  })
+}
