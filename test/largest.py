@@ -33,9 +33,10 @@ def block(slot, generation=1, offset=0):
     return (struct.pack("<Q", crc64(body)) + body).ljust(BLOCK, b"\0")
 
 
-def run(*arguments):
+def run(*arguments, piped=None):
     start = time.monotonic()
-    done = subprocess.run([os.environ["PROGRAM"], "store", *arguments], capture_output=True, text=True)
+    command = [os.environ["PROGRAM"], "store", *arguments]
+    done = subprocess.run(command, input=piped, capture_output=True, text=True)
     print(f"{arguments[0]}: {time.monotonic() - start:.1f} s")
     return done
 
@@ -70,6 +71,18 @@ done = run("set", "g1023", *[f"{name}=7" for name in names])
 assert (done.returncode, done.stdout, done.stderr) == (0, "g1023: stored generation 2\n", "")
 done = run("boot")
 assert done.returncode == 0 and done.stdout.endswith("g1023.p498 = 7\ng1023.p499 = 7\n")
+
+# The whole listing brings that group's values back. Every line is checked, to the last.
+with open("saved.txt", "w") as file:
+    file.write(values + "g0.p0 = 1,5")
+
+done = run("load", "g0", "saved.txt")
+assert (done.returncode, done.stdout) == (1, "") and "line 512001 " in done.stderr, done.stderr[-500:]
+done = run("load", "g1023", "/dev/stdin", piped=values)
+assert (done.returncode, done.stdout, done.stderr) == (0, "g1023: stored generation 3\n", "")
+for letter in "abc":
+    with open(f"store/{letter}.params", "rb") as file:
+        assert file.read() == image[:-BLOCK] + block(1023, generation=3)
 
 # Every group is held: c has the first image again, and a and b have newer values out of range.
 newer = b"".join(block(slot, generation=3, offset=3000) for slot in range(GROUPS))

@@ -91,6 +91,26 @@ for i in $(seq 11 2 99); do
   was=$now
 done
 
+# FILE may be a pipe, even from a boot of the same store.
+expect_exit 0 boot
+cp out values
+"$PROGRAM" store boot | expect_exit 0 load radar /dev/stdin
+
+# A load that's waiting for the rest of its pipe holds nobody up, and stores nothing yet.
+mkfifo pipe
+timeout 60 "$PROGRAM" store load radar pipe > loaded &
+loading=$!
+exec 3> pipe
+grep scale values >&3
+timeout 20 "$PROGRAM" store set radar bias_m=9 scale=0.9 > out || fail "a load held up a set"
+grep -qx 'radar: stored generation 12' out
+grep bias_m values >&3
+exec 3>&-
+wait $loading
+grep -qx 'radar: stored generation 13' loaded
+expect_exit 0 boot
+expect_values
+
 # An upgrade keeps the files' permissions, and NEW may be a pipe.
 cp store/schema.json radar.json
 sed 's/"radar"/"altimeter"/; s/"slot": 0/"slot": 3/; s/"slot": 1/"slot": 0/' radar.json > altimeter.json
