@@ -17,8 +17,29 @@ type Line = blank | setting(group: Text, word: Text) | malformed
 
 const spaces = ascii_set(" \t")
 
+spec fn without_spaces(text: [u8]) -> [u8] { text.filter(byte => byte != ' ' and byte != '\t') }
+
+proof fn trimming_drops_only_spaces(text: [u8]) {
+  claim without_spaces(text.trim_chars(spaces)) == without_spaces(text)
+}
+
+proof fn cutting_drops_only_the_mark(text: [u8], mark: u8) {
+  require mark != ' ' and mark != '\t'
+  claim if text.cut(mark) is (before, some(after)) {
+    without_spaces(text) == without_spaces(before) + [mark] + without_spaces(after)
+  }
+}
+
 // The line is bytes, since a comment needn't be UTF-8.
 fn parse_line(line: [u8]) -> Line {
+  // Nothing but spaces, tabs and a comment is ever left out, and nothing is added.
+  claim if result is :blank { without_spaces(line.cut('#').0).size == 0 }
+  claim if result is :setting(group, word) {
+    without_spaces(line.cut('#').0) == without_spaces(group) + "." + without_spaces(word)
+  }
+
+  claim if result is :setting(group, _) { schema.is_name(group) }
+
   text = line.cut('#').0.trim_chars(spaces).utf8() else return :malformed
   if text.is_empty() { return :blank }
   (left, some(right)) = text.cut('=') else return :malformed
@@ -26,11 +47,38 @@ fn parse_line(line: [u8]) -> Line {
   number = right.trim_chars(spaces)
   if not schema.is_name(group) or not schema.is_name(name) { return :malformed }
   if Value.read(number) is none { return :malformed }
+
+  proof trimming_drops_only_spaces(line.cut('#').0)
+  proof cutting_drops_only_the_mark(text, '=')
+  proof trimming_drops_only_spaces(left)
+  proof trimming_drops_only_spaces(right)
+  proof cutting_drops_only_the_mark(left.trim_chars(spaces), '.')
   :setting(group, "{name}={number}")
+}
+
+spec fn word_in(line: Line, group: Str) -> Text? {
+  if line is :setting(owner, word) and owner == group { word } else { none }
 }
 
 // Returns one group's lines as words for `set`. The other lines only have their form checked.
 pub fn words_for(group: Str, contents: [u8]) -> List<Text> {
+  // Each of the group's lines gives one word, and no other line gives any.
+  claim if succeeds {
+    result == contents.lines().filter_map(line => word_in(parse_line(line), group))
+  }
+
+  claim succeeds
+    == ((every line in contents.lines() { parse_line(line) is not :malformed })
+      and any line in contents.lines() { word_in(parse_line(line), group) is not none })
+
+  // The first malformed line is the one that's named.
+  claim every i, line in contents.lines() {
+    if parse_line(line) is :malformed
+        and every earlier in contents.lines()[..i] { parse_line(earlier) is not :malformed } {
+      fails Mistake.malformed(i + 1)
+    }
+  }
+
   var words = List<Text>()
   for i, line in contents.lines() {
     match parse_line(line) {

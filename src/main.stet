@@ -255,6 +255,8 @@ fn update_group(edit store: Store, group_name: Str, words: [Text]) -> Outcome {
     }
   }
 
+  claim update.apply.calls.size <= 1
+
   // No other group's hold is lifted, and the update is told of the hold that the survey found.
   claim before repair.lift_hold(decision) { decision.group.name == group_name }
   claim before update.apply(decision, _, held_by) {
@@ -310,6 +312,26 @@ fn update_group(edit store: Store, group_name: Str, words: [Text]) -> Outcome {
 }
 
 fn load(listing_path: Path, path: Path, group_name: Str) -> Outcome {
+  // It's one `set` of the named group, with the words that FILE has for that group.
+  claim set.calls.size <= 1
+  claim before set(_, name, given) {
+    name == group_name
+      and last disk.read_listing(from) returned had
+      and from == listing_path
+      and last listing.words_for(group, parsed) returned found
+      and group == group_name
+      and parsed == had
+      and found == given
+  }
+
+  claim not set called or (succeeds and last set(_, _, _) returned outcome and outcome == result)
+
+  // The store isn't opened until FILE has been read and accepted.
+  claim before disk.open_to_edit(_) { listing.words_for returned _ }
+  claim set called
+    or fails
+    or (listing.words_for failed _ and result.output == "" and result.status.exit_code == 1)
+
   // FILE is read before the lock is taken, since it may be a pipe from a boot of this same store.
   contents = disk.read_listing(listing_path)
   words = listing.words_for(group_name, contents) catch mistake {

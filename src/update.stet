@@ -58,6 +58,13 @@ pub fn parse_changes(group: Group, words: [Text]) -> List<Value?> {
   }
 
   claim if succeeds { result.count(change => change is not none) == words.size }
+  claim if succeeds {
+    every word in words {
+      any i, change in result {
+        change is some(value) and assigns(word, group.parameters[i].name, value)
+      }
+    }
+  }
 
   var changes: List<Value?> = List.filled(group.parameters.size, none)
   for word in words {
