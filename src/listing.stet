@@ -48,6 +48,7 @@ fn parse_line(line: [u8]) -> Line {
   if not schema.is_name(group) or not schema.is_name(name) { return :malformed }
   if Value.read(number) is none { return :malformed }
 
+  // There's a step for each trim and cut above, after the comment is cut off.
   proof trimming_drops_only_spaces(line.cut('#').0)
   proof cutting_drops_only_the_mark(text, '=')
   proof trimming_drops_only_spaces(left)
