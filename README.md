@@ -27,6 +27,7 @@ Build it with `stet release -o out/params`. Then, with out/ on your PATH:
 | `boot` | Chooses each group's values, repairs the copies and prints the values |
 | `check` | The same, but changes nothing |
 | `set GROUP NAME=VALUE...` | Repairs as `boot` does, and then writes one group to a.params, b.params and c.params in turn |
+| `load GROUP FILE` | Does one `set`, with GROUP's lines from a file of what `boot` or `check` printed |
 | `upgrade NEW [WORD...]` | Repairs as `boot` does, and then carries the stored values over to the schema in the file NEW |
 
 Values go to standard output, and the report to standard error. Runs take turns by locking the folder.
@@ -36,10 +37,10 @@ report before they write, during their turn.
 | Exit code | Meaning |
 |-|-|
 | 0 | All is well, or has been repaired |
-| 1 | `check` found something to repair, `boot` left a group held, or `set` or `upgrade` was refused |
-| 2 | The command line, the folder, the schema or NEW can't be used |
+| 1 | `check` found something to repair, `boot` left a group held, or `set`, `load` or `upgrade` was refused |
+| 2 | The command line, the folder, the schema, FILE or NEW can't be used |
 | 3 | `boot` or `check` used defaults. This comes before 1 and 4 |
-| 4 | A file couldn't be read or written. Values are still printed. `set` says whether it stored them, and `upgrade` which schema is in force. This comes before 1 |
+| 4 | A file couldn't be read or written. Values are still printed. `set` and `load` say whether they stored them, and `upgrade` which schema is in force. This comes before 1 |
 | 5 | The output was lost |
 
 FOLDER/schema.json lists the groups, as in [the example](example/schema.json). Each has a slot from 0
@@ -70,6 +71,30 @@ generation after the one in that line. A `set` of only some of them is refused.
 Each write is noted first in FOLDER/writing.json, which is how a torn copy is told from a corrupt one.
 Without that note, the generations can still show an interrupted update. It has no say in the vote.
 
+## Loading a saved listing
+    $ params lander boot > tuesday.txt 2> /dev/null
+    $ params lander set descent kp=2 2> /dev/null
+    descent: stored generation 2
+    $ params lander load descent tuesday.txt 2> /dev/null
+    descent: stored generation 3
+
+FILE is a file or a pipe, such as /dev/stdin, and may have been edited:
+
+    # Tuesday's run
+    descent.kp = 1.25
+    descent.ki=0.04   # was 0.05
+    radar.scale = 1.01
+
+Each line is `GROUP.NAME = NUMBER`, with a number that `set` takes, and the lines come in any order.
+Spaces and tabs may come at either end and around the `=`. A `#` starts a comment, and blank lines are
+skipped. Lines end with LF or CRLF, and the last needs neither. Other groups' lines are skipped,
+whatever the schema says of them, but they must have the same form.
+
+GROUP's lines are the words of one `set`, and all that's said here of `set` goes for them. So a stored
+group keeps any value that FILE doesn't name, and loading the whole of a held group gives up its newer
+values. A load is also refused if FILE has no line for GROUP, or has a malformed line. It names the
+first of those as `line N`, counting every line from 1.
+
 ## Upgrading the schema
 `upgrade` matches groups, and the parameters within one, by name. Their order, slots, ranges and
 defaults may change. The words come in any order, with at most one for each group or parameter.
@@ -83,7 +108,7 @@ defaults may change. The words come in any order, with at most one for each grou
 
     $ sed 's/radar/altimeter/; s/kd/kf/' lander/schema.json > v2.json
     $ params lander upgrade v2.json descent.kf=0.1 2> /dev/null
-    descent: stored generation 2
+    descent: stored generation 4
     altimeter: using defaults
     touchdown: using defaults
     dropped descent.kd = 0.3
@@ -104,6 +129,9 @@ rename wasn't reached, and otherwise moves them into place. It needs neither NEW
 src/switching.stet has the steps.
 
 ## Limits
+- `load` takes `# default` for a comment. So it stores that value, which is then no longer a default.
+- `load` can't tell that a listing was cut short, as when a pipe's writer dies, if what's left has the
+  right form. It stores the lines that it got, even if the last has lost some digits.
 - An upgrade needs room for a second set of copies and for both schemas, and an atomic rename.
 - After an interrupted upgrade, boot before you restore or remove files. It survives the loss of any
   one of them but schema.json, but the upgrading.* files may have the only copies of the values in force.
@@ -134,8 +162,8 @@ and that nothing else damages them.
 - Each repair or update goes by one decision, made from what that run read for that group's slot, and
   writes to the same slot. No two groups share a slot, and `check` writes nothing.
 - An update stores only values that were given under their own names or already stored, and so never
-  a default. It writes the copies in order, and stops at a failure. If it's cut off, a group that had
-  stored values gets the old ones or the new ones.†
+  fills in a default. It leaves out no value that was given. It writes the copies in order, and stops at
+  a failure. If it's cut off, a group that had stored values gets the old ones or the new ones.†
 - Repair writes only the chosen values, and never writes a weaker copy after a stronger one. It only
   overwrites a copy while another has those values. Wherever it's cut off, and whichever writes fail,
   the same values are chosen again.†
@@ -150,6 +178,15 @@ and that nothing else damages them.
 
 † Unless a torn block, or a vote among blocks that differ, passes the CRC-64 by chance with values
 that weren't there before.
+
+**Loading**
+- A load is at most one `set`, of the group that was named, and has its output and exit code. So it
+  updates that group at most once, and any other is only repaired.
+- That `set` gets one word for each of the group's lines in FILE, and no others. Only spaces, tabs, the
+  comment and the group's name are left out of a line, and no line that has more than spaces, tabs and a
+  comment is taken for blank.
+- If a line is found to be malformed, or the group has none, the store isn't opened. The load prints
+  nothing on standard output, and exits with 1. The first such line is the one that's refused.
 
 **Upgrading**
 - An upgrade that goes ahead carries every stored value over exactly, to the parameter with the same
@@ -196,14 +233,16 @@ No index or arithmetic in the program's own code can fail.
   codes of `boot` and `check` other than 3.
 - That a valid `set` is accepted, that a bad schema is refused, and that the layout word changes with
   a group's names.
+- Which lines of a listing are malformed, how the refusal is worded, and that a FILE which can't be
+  read gives exit code 2. Also that what `boot` prints can be loaded back.
 - That an interrupted upgrade leaves all the old values or all the new ones. This covers how a later run
   tells which schema is in force, which files it reads, and how it finishes or undoes the upgrade.
 - Which words an upgrade needs, accepts and refuses. Also that it drops no value that it could carry,
   that it calls just the right groups unchanged, and the rest of what it prints.
 
 The tests kill the program, cut the power, tear writes and fail the disk on a simulated machine. The
-scripts in test/ use real files, real kills, a pipe that nobody reads, and the largest store.
+scripts in test/ use real files, real kills, slow pipes, and the largest store.
 
 On that store, of 512,000 parameters, a healthy boot took 0.6 s and 100 MB. With a damaged copy of
 every group it took 8 s, and rebuilding every group took 32 s. An upgrade that changed every group took
-1.4 s and 260 MB.
+1.4 s and 260 MB. Loading a group from its whole listing took 0.4 s and 135 MB.
