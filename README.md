@@ -148,95 +148,99 @@ src/switching.stet has the steps.
   are still printed, with exit code 4.
 
 ## What's proved
-These are about the blocks that were read, and the writes and prints that are asked of the system.
-They suppose that memory doesn't run out. What's said of a cut supposes that the copies stay readable,
-and that nothing else damages them.
+The proofs start from the bytes that were read, and end at the writes and prints that are asked of the
+system. They suppose that memory doesn't run out. A rule about being cut off also supposes that the
+copies stay readable, and that nothing else damages them. Any exit code here becomes 5 if the output
+is lost.
 
 **Choosing**
 - A group's stored values all come from one block whose checksum passes, even if it was rebuilt.
   Every value that's chosen is in range, and a block reads back as it was written.
-- The choice follows the four rules above, ties included. So whatever happens to one copy, two good
-  ones that agree decide, and defaults are only chosen if no copy is good and the vote isn't either.
+- The choice follows the four rules above, ties included. So two good copies that agree decide,
+  whatever happens to the third. Defaults are only chosen if no copy is good and the vote isn't either.
 
 **Updating and repairing**
-- Each repair or update goes by one decision, made from what that run read for that group's slot, and
-  writes to the same slot. No two groups share a slot, and `check` writes nothing.
-- An update stores only values that were given under their own names or already stored, and so never
-  fills in a default. It leaves out no value that was given. It writes the copies in order, and stops at
-  a failure. If it's cut off, a group that had stored values gets the old ones or the new ones.†
+- A group is repaired or updated from what that run read in its slot, and is written to that slot.
+  No two groups share a slot, and `check` writes nothing.
+- An update stores every value that was given, under its own name, and keeps the stored values for the
+  rest. It never fills in a default.
+- An update writes the copies in order, and stops at a failure. If it's cut off, a group that had stored
+  values gets the old ones or the new ones.†
 - Repair writes only the chosen values, and never writes a weaker copy after a stronger one. It only
-  overwrites a copy while another has those values. Wherever it's cut off, and whichever writes fail,
-  the same values are chosen again.†
+  writes a copy in place while another has those values. Wherever it's cut off, and whichever writes
+  fail, the same values are chosen again.†
 - Repair reaches every copy that lacks the values, unless the group is held, a copy is unreadable or a
   write fails.†
-- A held group is only written by a `set` that names it and gives every parameter, and the generation
-  that's stored is above the one that held it. Apart from such a `set`, an out-of-range copy that's newer
-  than the chosen values is only overwritten if two good copies outvote it.
-- A write in place is of one block, and is then synced. A file that's saved whole has the bytes that
-  were read from it in every other slot. A repair or an update only writes a block once that's been
-  noted.
+- An out-of-range copy that's newer than the chosen values is only overwritten if two good copies
+  outvote it, or by a `set` of all that group's parameters. Only such a `set` writes a held group, and
+  it stores a higher generation than the one that held it.
+- A repair or an update notes each block before it writes it. A write in place is of one block, and is
+  then synced. If a whole file is saved, its other slots keep the bytes that were read from them.
 
 † Unless a torn block, or a vote among blocks that differ, passes the CRC-64 by chance with values
 that weren't there before.
 
 **Loading**
-- A load is at most one `set`, of the group that was named, and has its output and exit code. So it
-  updates that group at most once, and any other is only repaired.
-- That `set` gets one word for each of the group's lines in FILE, and no others. Only spaces, tabs, the
-  comment and the group's name are left out of a line, and no line that has more than spaces, tabs and a
-  comment is taken for blank.
-- If a line is found to be malformed, or the group has none, the store isn't opened. The load prints
-  nothing on standard output, and exits with 1. The first such line is the one that's refused.
+- A load is at most one `set`, of the group that was named, and has its output and exit code.
+- That `set` gets one word for each of the group's lines, and no others. A word is its line without the
+  group's name, spaces, tabs and comment. A line is only taken for blank if it has nothing but spaces,
+  tabs and a comment.
+- If a line is found to be malformed, or the group has no line, the store isn't opened. The load prints
+  nothing on standard output, and exits with 1. It's refused for the first malformed line.
 
 **Upgrading**
-- An upgrade that goes ahead carries every stored value over exactly, to the parameter with the same
-  name or one that a word renames it to, or else has a `dropped` line for it.
-- Each value that it stores is in its new range, and was either stored for that parameter or given for
-  it. So no default is stored, and nothing is clamped. A group that's carried over gets its next
+- An upgrade only goes ahead if each old group's three copies are good and alike, or are all found to
+  be blank.
+- Each value that's stored under the old schema is carried over exactly, to the same or the renamed
+  parameter, or else has a `dropped` line.
+- Each value in the new copies is in its new range, and was either stored for that parameter or given
+  for it. So no default is stored, and nothing is clamped. A group that's carried over gets its next
   generation, or else keeps its name, slot and values.
-- It only goes ahead if each old group's copies, as read in that run, are all good and alike, or all blank.
-- Each new copy has the planned block in each new group's slot, blanks in the freed slots, and the bytes
-  that were read from that copy in the rest.
-- schema.json is only replaced, by NEW's bytes, once all three new copies are written, and no old copy
-  is replaced by a new one in that run until then.
-- Its output is only printed, and it only exits with 0, if schema.json was replaced. It exits with 4 if
-  any failure of a file was recorded.
+- In the new copies, a freed slot is blank, and one that neither schema uses is as it was.
+- All three new copies are written before schema.json is replaced by NEW's bytes, and that comes before
+  the upgrade replaces any old copy.
+- An upgrade only prints its output, or exits with 0, if schema.json was replaced.
 
 **Reporting**
-- `boot` and `check` print each chosen value once, under its own name, and mark just the defaults.
-  They exit with 3 just if they used defaults, unless the output is lost.
+- `boot` and `check` print each chosen value once, under its own name, and mark the defaults and
+  nothing else. They exit with 3 if they used defaults, and not otherwise.
 - Before any command prints its output, or repairs or updates a group, it reports each group whose
   copies aren't all good and alike. The line says truly whether it was outvoted, rebuilt, decided by
-  generation or returned to its defaults, and which copies were good. The copy that a note names is
-  never called corrupt. A held group has its extra line.
-- `check` prints nothing from when it starts to open the store until it's done with it, except to say
-  that it's still waiting for its turn.
-- An update that a note names is reported as interrupted. If its values are called kept or dropped,
-  that stays true whatever an unreadable copy turns out to hold.
-- `set` says that it stored the values just if all three writes succeeded. It exits with 4 if one
-  didn't, or if any failure of a file was recorded, even if the update was refused.
+  generation or returned to its defaults, and which copies were good. A held group has its extra line.
+- If the note of an unfinished write names a copy, that copy is never called corrupt. If it names an
+  update, that's reported as interrupted. The update is only called kept or dropped if no unreadable
+  copy could change that answer.
+- `check` prints nothing while it has the store open, except to say that it's waiting for its turn.
+- `set` says that it stored the values if all three writes succeeded, and not otherwise. If one failed,
+  it exits with 4. `set` and `upgrade` also exit with 4 once they've recorded any failure of a file, even
+  if they're refused.
 
 No index or arithmetic in the program's own code can fail.
 
 ## What's only tested
 - That the system does as it's asked: that a sync or a rename lasts, that runs take turns, and that
   `check` has let go of the lock by the time it prints.
-- Reading a block for the vote, writing and reading what a note says, and recording and reporting each
-  failure of a file.
+- Reading each block for the vote, and all of schema.json, NEW and FILE. Also writing and reading the
+  note, and recording and reporting each failure of a file.
+- Telling a blank copy from a corrupt one, or from one that holds other parameters. That's what keeps an
+  upgrade from erasing a lost group, and decides which bad copy is repaired first.
 - Which files a note or a failed write puts in doubt, and that those are saved again before any other
-  write. Also which kind of bad copy is weakest, and that rebuilt groups are repaired last.
-- That a group's first update is all or nothing, and that an interruption is told from corruption
-  after a real cut. Also that the values which are called kept are the interrupted update's own.
+  write. Also that rebuilt groups are repaired last.
+- That a `set` or a `load` makes just one update, and updates no other group. Also that a group's first
+  update is all or nothing.
+- That an interruption is told from corruption after a real cut, and that an interrupted update is
+  rightly called kept or dropped.
 - That a held group's `set` stores exactly the next generation, and changes none of its blocks if it's
   refused for an unreadable copy or for want of a generation.
 - How a value's digits are read and printed, the rest of the report's wording, its order, and the exit
   codes of `boot` and `check` other than 3.
-- That a valid `set` is accepted, that a bad schema is refused, and that the layout word changes with
-  a group's names.
+- That a valid `set` is accepted, that a bad schema is refused, and that a block which was stored under
+  other names is seen to hold other parameters.
 - Which lines of a listing are malformed, how the refusal is worded, and that a FILE which can't be
   read gives exit code 2. Also that what `boot` prints can be loaded back.
-- That an interrupted upgrade leaves all the old values or all the new ones. This covers how a later run
-  tells which schema is in force, which files it reads, and how it finishes or undoes the upgrade.
+- That an upgrade moves its new copies into place, and that one which is interrupted leaves all the old
+  values or all the new ones. This covers how a later run tells which schema is in force, which files it
+  reads, and how it finishes or undoes the upgrade.
 - Which words an upgrade needs, accepts and refuses. Also that it drops no value that it could carry,
   that it calls just the right groups unchanged, and the rest of what it prints.
 
