@@ -1,5 +1,61 @@
 # Reviews
 
+## 2027-01-07, second review, of be19802
+**I found two bugs.** Both are rare, since each needs an interrupted upgrade and then the loss of
+upgrading.to. README.md advises booting before any file is removed, but also says that an interrupted
+upgrade survives the loss of any one file but schema.json.
+
+In both, `s` has example/schema.json, and all its groups are set, with descent as kp=1.25 ki=0.04 kd=0.3.
+
+### Bug 1: a boot can put an upgrade's new values under the old schema, and erase the old ones
+    sed 's/"max": 5 /"max": 1 /' s/schema.json > v2.json
+    strace -o /dev/null -e inject=renameat:signal=KILL:when=1 params s upgrade v2.json descent.kp=0.9
+    rm s/upgrading.to
+    sed -i 's/"max": 10 /"max": 20 /' s/schema.json    # a hand edit of radar's range
+    params s boot
+
+- **The right answer** is "the old schema is in force" and kp = 1.25, since the upgrade never replaced
+  schema.json. NOTES.md says that a hand edit doesn't change whether an upgrade is finished or undone,
+  and its rule 9 forbids a mix. With just the loss, or just the edit, the boot does undo the upgrade.
+- **The program** says "the new schema is in force", prints kp = 0.9, and exits with 0. schema.json is
+  still the old schema with the edit, and 1.25 is gone from all three files.
+- If the upgrade replaces kd by kf, all of descent returns to its defaults, with exit code 3, and undoing
+  the edit doesn't bring it back. One read error on upgrading.from, in place of the edit, also does that.
+
+### Bug 2: a boot can say that the new schema is in force when the old one is
+    sed 's/kd/kf/' s/schema.json > v2.json
+    strace -o /dev/null -e inject=pwrite64:signal=KILL:when=2 params s upgrade v2.json descent.kf=0.1
+    rm s/upgrading.to
+    params s boot
+
+- **The right answer** is "an upgrade was interrupted, and the old schema is in force", since schema.json
+  and the copies haven't changed, and only one file was lost.
+- **The program** says "the new schema is in force", and exits with 0. It prints the old values, and none
+  is lost, but the user is told that an upgrade took effect when it didn't.
+
+### What else I tried, on the built program
+- Faults in a row: an upgrade killed at each write, rename or removal, then each file but schema.json
+  removed, halved or garbled, and then the recovering boot killed at each such step. All 1,592 states
+  gave the right values, and one showed bug 2.
+- 400 random histories of 40 sets, loads and upgrades against a model of my own, with damaged files,
+  kills and disk errors, lookalike names, and numbers over the whole range. All matched.
+- System calls that keep failing, as on an old kernel or a bad disk, and a limit on file size. A pipe,
+  folder or link in place of the schema, the note, a copy or an upgrade's files. What killed saves leave.
+- Odd names for FOLDER, FILE and groups, paths through `..`, and odd numbers and missing fields in a schema.
+- Pipes that don't block, one that paused for over five minutes, and a FIFO whose writer came that late.
+  Signals during a long repair, 200 `set`s at once, and an upgrade with 81,920 words, which took 2 s.
+
+### For the owner to decide
+I saw each of these, and neither README.md nor NOTES.md plainly gives it. The earlier list is still open.
+1. Should a copy with a hard link outside the store be written in place? After `cp -al s snap`, a `set`
+   of `s` changes the values in `snap` too, without a word. So such a snapshot is no backup.
+2. Should a waiting run notice that its folder was replaced? If `s` is moved away and another store takes
+   its name while a `set` waits, it says "stored" and exits with 0. The values are in the moved folder.
+3. Should schema.json be allowed to be a link? Even with one to v1.json in the same folder, a boot
+   prints no values, and exits with 2.
+4. Should `load GROUP /dev/stdin` read a socket, which some programs give their children in place of a
+   pipe? It's refused with exit code 2, and nothing is lost.
+
 ## 2027-01-07, of d90ad7e
 **I found no bug.** Some behavior could still hurt a user, and is listed below for the owner to decide.
 
