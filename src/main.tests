@@ -1448,12 +1448,41 @@ test "a listing that can't be used is refused before anything is repaired" with 
   })
 }
 
-test "a line that's marked as a default is loaded like any other" with scenarios {
+// Saves a listing while descent is set and radar isn't, and then sets radar.
+fn with_tuesday(scene: fn()) {
   with_empty_store(() => {
-    write_file("saved.txt", run_command("store boot").stdout)
-    expect run_command("store load gains saved.txt").stdout == "gains: stored generation 1\n"
-    expect run_command("store boot").stdout
-      == "gains.kp = 1\ngains.ki = 2\nradar.bias = 0  # default\n"
+    write_file("store/schema.json", descent_schema())
+    expect run_command("store set descent kp=1.25 ki=0.04 kd=0.3").exit_code == 0
+    write_file("tuesday.txt", run_command("store boot").stdout)
+    expect run_command("store set radar bias_m=0.4 scale=1.02").exit_code == 0
+    scene()
+  })
+}
+
+test "a load is refused if one of the group's own lines is marked as a default" with scenarios {
+  with_tuesday(() => {
+    reason = "is marked as a default, and removing the mark stores its value"
+    expect_refusal("store load radar tuesday.txt", 1, "params: not updated: line 4 {reason}")
+    expect run_command("store load descent tuesday.txt")
+      == CommandResult { stdout: "descent: stored generation 2\n" }
+
+    write_file(
+      "edited.txt",
+      "# default\r\nradar.bias_m = 0.5  # default was 0\r\nradar.scale=1.05\t#default \r\n",
+    )
+    expect_refusal("store load radar edited.txt", 1, "line 3 {reason}")
+
+    write_file(
+      "meant.txt",
+      "# default\r\n\r\n\tradar.scale\t= 1   # default, on purpose\r\n"
+        + "radar2.bias_m = 7  # default\r\n",
+    )
+    expect run_command("store load radar meant.txt")
+      == CommandResult { stdout: "radar: stored generation 2\n" }
+    expect run_command("store check") == CommandResult {
+      stdout: "descent.kp = 1.25\ndescent.ki = 0.04\ndescent.kd = 0.3\n"
+        + "radar.bias_m = 0.4\nradar.scale = 1\n",
+    }
   })
 }
 
