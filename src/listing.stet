@@ -61,11 +61,23 @@ spec fn word_in(line: Line, group: Str) -> Text? {
   if line is :setting(owner, word) and owner == group { word } else { none }
 }
 
+// `boot` and `check` print this comment after a value that was never stored.
+spec fn is_marked(line: [u8]) -> Bool {
+  line.cut('#').1 is some(comment) and comment.trim_chars(spaces) == "default"
+}
+
 // Returns one group's lines as words for `set`. The other lines only have their form checked.
 pub fn words_for(group: Str, contents: [u8]) -> List<Text> {
   // Each of the group's lines gives one word, and no other line gives any.
   claim if succeeds {
     result == contents.lines().filter_map(line => word_in(parse_line(line), group))
+  }
+
+  // No word comes from a line that's marked as a default.
+  claim if succeeds {
+    every line in contents.lines() {
+      word_in(parse_line(line), group) is none or not is_marked(line)
+    }
   }
 
   claim succeeds
