@@ -1,9 +1,5 @@
 # Notes
 
-## Open questions
-- Should `load` refuse a line that `boot` marked `# default`? Today the mark is a comment like any other.
-  So the value is stored, as if it had been given to `set`, and is no longer reported as a default.
-
 ## Rules that must always hold
 1. Related parameters always come from one update, and are within their allowed ranges.
 2. Whatever happens to one file, I get the values that I stored.
@@ -21,6 +17,7 @@
     lists it as dropped.
 11. A load stores all of FILE's values for that group, exactly and as one update, or none of them.
 12. A load changes no other group's values.
+13. A load never stores a value from a line that's marked as a default.
 
 ## Other rules
 - An update that reached only the first copy is undone, since the other two still agree. So restoring
@@ -63,8 +60,8 @@
 - The padding after a group's values isn't checked or repaired.
 - Whatever a file has after its last slot, at 4 MB, is ignored, and is dropped if it's saved whole.
 - A load reads all of FILE, and checks its form, before it opens the store. So a slow pipe holds nobody
-  up. If FILE is malformed or has no line for GROUP, nothing is reported or repaired, and the exit code
-  is 1 whatever state the folder is in. A malformed line is named even if GROUP has no line.
+  up. If FILE is malformed, marks a line of GROUP or has none, nothing is reported or repaired, and the
+  exit code is 1 whatever state the folder is in. A malformed line is named even if GROUP has no line.
 - In every line of FILE, a name is letters, digits and underscores, and a number has at most 9 decimal
   places and is within ±9.2 billion. So another group's `1e10` is malformed, though its ranges, unknown
   names and repeats don't matter.

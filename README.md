@@ -95,6 +95,10 @@ group keeps any value that FILE doesn't name, and loading the whole of a held gr
 values. A load is also refused if FILE has no line for GROUP, or has a malformed line. It names the
 first of those as `line N`, counting every line from 1.
 
+A line is **marked** if its comment, without spaces and tabs at either end, is exactly `default`, as
+`boot` prints it. If any of GROUP's lines is marked, the load is refused, and names the first unless a
+line is malformed. To store that value, remove the mark.
+
 ## Upgrading the schema
 `upgrade` matches groups, and the parameters within one, by name. Their order, slots, ranges and
 defaults may change. The words come in any order, with at most one for each group or parameter.
@@ -129,7 +133,6 @@ rename wasn't reached, and otherwise moves them into place. It needs neither NEW
 src/switching.stet has the steps.
 
 ## Limits
-- `load` takes `# default` for a comment. So it stores that value, which is then no longer a default.
 - `load` can't tell that a listing was cut short, as when a pipe's writer dies, if what's left has the
   right form. It stores the lines that it got, even if the last has lost some digits.
 - An upgrade needs room for a second set of copies and for both schemas, and an atomic rename.

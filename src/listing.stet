@@ -1,19 +1,21 @@
 // Reads what `boot` or `check` printed, which may have been edited since.
 import ./schema { Value }
 
-pub type Mistake = malformed(line_number: Int) | no_lines(group: Text)
+pub type Mistake = malformed(line_number: Int) | marked(line_number: Int) | no_lines(group: Text)
 
 Mistake is Shown {
   fn text(self) -> LogLine {
     match self {
       :malformed(line_number) => "line {line_number} isn't GROUP.NAME = NUMBER, with at most 9 decimal places and under 9.2e9"
+      :marked(line_number) =>
+        "line {line_number} is marked as a default, and removing the mark stores its value"
       :no_lines(group) => "the listing has no line for {group}"
     }
   }
 }
 
 // `word` is the parameter and its number as `set` takes them, such as "kp=0.9".
-type Line = blank | setting(group: Text, word: Text) | malformed
+type Line = blank | setting(group: Text, word: Text, has_mark: Bool) | malformed
 
 const spaces = ascii_set(" \t")
 
@@ -30,17 +32,24 @@ proof fn cutting_drops_only_the_mark(text: [u8], mark: u8) {
   }
 }
 
+// `boot` and `check` print this comment after a value that was never stored.
+spec fn is_marked(line: [u8]) -> Bool {
+  line.cut('#').1 is some(comment) and comment.trim_chars(spaces) == "default"
+}
+
 // The line is bytes, since a comment needn't be UTF-8.
 fn parse_line(line: [u8]) -> Line {
   // Nothing but spaces, tabs and a comment is ever left out, and nothing is added.
   claim if result is :blank { without_spaces(line.cut('#').0).size == 0 }
-  claim if result is :setting(group, word) {
+  claim if result is :setting(group, word, _) {
     without_spaces(line.cut('#').0) == without_spaces(group) + "." + without_spaces(word)
   }
 
-  claim if result is :setting(group, _) { schema.is_name(group) }
+  claim if result is :setting(group, _, _) { schema.is_name(group) }
+  claim if result is :setting(_, _, has_mark) { has_mark == is_marked(line) }
 
-  text = line.cut('#').0.trim_chars(spaces).utf8() else return :malformed
+  (content, comment) = line.cut('#')
+  text = content.trim_chars(spaces).utf8() else return :malformed
   if text.is_empty() { return :blank }
   (left, some(right)) = text.cut('=') else return :malformed
   (group, some(name)) = left.trim_chars(spaces).cut('.') else return :malformed
@@ -49,21 +58,20 @@ fn parse_line(line: [u8]) -> Line {
   if Value.read(number) is none { return :malformed }
 
   // There's a step for each trim and cut above, after the comment is cut off.
-  proof trimming_drops_only_spaces(line.cut('#').0)
+  proof trimming_drops_only_spaces(content)
   proof cutting_drops_only_the_mark(text, '=')
   proof trimming_drops_only_spaces(left)
   proof trimming_drops_only_spaces(right)
   proof cutting_drops_only_the_mark(left.trim_chars(spaces), '.')
-  :setting(group, "{name}={number}")
+  :setting(group, "{name}={number}", (comment else []).trim_chars(spaces) == "default")
 }
 
 spec fn word_in(line: Line, group: Str) -> Text? {
-  if line is :setting(owner, word) and owner == group { word } else { none }
+  if line is :setting(owner, word, _) and owner == group { word } else { none }
 }
 
-// `boot` and `check` print this comment after a value that was never stored.
-spec fn is_marked(line: [u8]) -> Bool {
-  line.cut('#').1 is some(comment) and comment.trim_chars(spaces) == "default"
+spec fn is_default_of(group: Str, line: Line) -> Bool {
+  line is :setting(owner, _, true) and owner == group
 }
 
 // Returns one group's lines as words for `set`. The other lines only have their form checked.
@@ -82,6 +90,7 @@ pub fn words_for(group: Str, contents: [u8]) -> List<Text> {
 
   claim succeeds
     == ((every line in contents.lines() { parse_line(line) is not :malformed })
+      and (every line in contents.lines() { not is_default_of(group, parse_line(line)) })
       and any line in contents.lines() { word_in(parse_line(line), group) is not none })
 
   // The first malformed line is the one that's named.
@@ -92,15 +101,40 @@ pub fn words_for(group: Str, contents: [u8]) -> List<Text> {
     }
   }
 
-  var words = List<Text>()
+  // If there's none, it's the first of the group's marked lines.
+  claim every i, line in contents.lines() {
+    if is_default_of(group, parse_line(line))
+        and (every earlier in contents.lines()[..i] {
+          not is_default_of(group, parse_line(earlier))
+        })
+        and every other in contents.lines() { parse_line(other) is not :malformed } {
+      fails Mistake.marked(i + 1)
+    }
+  }
+
+  var words = List<Text>(), first_marked: Int? = none
   for i, line in contents.lines() {
+    invariant if first_marked is some(line_number) {
+      1 <= line_number <= i and is_default_of(group, parse_line(contents.lines()[line_number - 1]))
+    }
+
+    invariant every j in 0..i {
+      if is_default_of(group, parse_line(contents.lines()[j])) {
+        first_marked is some(line_number) and line_number <= j + 1
+      }
+    }
+
     match parse_line(line) {
       :blank => {}
-      :setting(owner, word) => if owner == group { words.push(word) }
+      :setting(owner, word, has_mark) => if owner == group {
+        words.push(word)
+        if has_mark and first_marked is none { first_marked = i + 1 }
+      }
       :malformed => fail Mistake.malformed(i + 1)
     }
   }
 
+  if first_marked is some(line_number) { fail Mistake.marked(line_number) }
   if words.is_empty() { fail Mistake.no_lines(group) }
   words
 }

@@ -1,6 +1,6 @@
 test "a group's lines become words, in the listing's order" {
   contents =
-    "radar.scale = 1.01\ngains.ki = -0.04\ngains2.kp = 4\nGains.kp = 5\ngains.kp = 1  # default\n"
+    "radar.scale = 1.01\ngains.ki = -0.04\ngains2.kp = 4\nGains.kp = 5\ngains.kp = 1  # tuned\n"
   expect words_for("gains", contents) == ["ki=-0.04", "kp=1"]
   expect words_for("radar", contents) == ["scale=1.01"]
 }
@@ -63,6 +63,20 @@ test "odd bytes are only allowed in a comment" {
   expect words_for("gains", concat([odd, "gains.kp = 1"])) fails Mistake.malformed(1)
 }
 
+test "the group's first marked line is named, unless any line is malformed" {
+  mark = each("  # default", "#default", "\t#\t default \t")
+  ending = each("\n", "\r\n")
+  contents = "radar.bias = 1{mark}\ngains.ki = 1\ngains.kp = 99{mark}{ending}gains.kd = 1{mark}\n"
+  expect words_for("gains", contents) fails Mistake.marked(3)
+  expect words_for("gains", "{contents}radar\n") fails Mistake.malformed(5)
+}
+
+test "only a comment that's exactly default, on one of the group's lines, is a mark" {
+  comment = each("", "Default", "defaults", "de fault", "# default", "default # ", "not default")
+  expect words_for("gains", "# default\nradar.bias = 1 # default\ngains.kp = 1 #{comment}\n")
+    == ["kp=1"]
+}
+
 table Gap | text: Str {
   empty   | ""
   space   | " "
@@ -86,11 +100,19 @@ fn Typed.bytes(self) -> List<u8> {
   concat([line, "#", comment.filter(byte => byte != '\n')])
 }
 
+fn Typed.is_marked(self) -> Bool {
+  line = @bytes()
+  ended = if @has_cr { line[..] } else { line.strip_suffix("\r") else line }  // CR LF is an ending
+  ended.cut('#').1 is some(comment)
+    and comment.split_where(byte => byte == ' ' or byte == '\t').filter(word => not word.is_empty())
+      == ["default".bytes]
+}
+
 test "however a listing is laid out, it gives just the group's values" (
   lines: List<Typed>,
   has_last_ending: Bool,
 ) {
-  var contents = List<u8>(), expected = List<Text>()
+  var contents = List<u8>(), expected = List<Text>(), marked = List<Int>()
   for i, line in lines {
     contents.extend(line.bytes())
     if i < lines.size - 1 or has_last_ending {
@@ -99,10 +121,13 @@ test "however a listing is laid out, it gives just the group's values" (
 
     if line.setting is some((:gains, n, value)) {
       expected.push("p_{n}={schema.value_text(value)}")
+      if line.is_marked() { marked.push(i + 1) }
     }
   }
 
-  if expected.is_empty() {
+  if marked.first() is some(line_number) {
+    expect words_for("gains", contents) fails Mistake.marked(line_number)
+  } else if expected.is_empty() {
     expect words_for("gains", contents) fails Mistake.no_lines("gains")
   } else {
     expect words_for("gains", contents) == expected

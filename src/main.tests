@@ -1440,6 +1440,8 @@ test "a listing that can't be used is refused before anything is repaired" with 
     apply(:rebuilt_and_survivor)
     write_file("saved.txt", "gains.kp = 60\nradar\n")
     expect_refusal("store load gains saved.txt", 1, "and under 9.2e9")
+    write_file("saved.txt", "gains.kp = 1  # default\n")
+    expect_refusal("store load gains saved.txt", 1, "removing the mark stores its value")
     write_file("saved.txt", "")
     expect_refusal("store load gains saved.txt", 1, "the listing has no line for gains")
     expect_refusal("store load gains store", 2, "it's a folder")
