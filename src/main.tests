@@ -1488,6 +1488,21 @@ test "a load is refused if one of the group's own lines is marked as a default" 
   })
 }
 
+test "a load is refused if FILE's last line has no ending" with scenarios {
+  with_tuesday(() => {
+    reason = "has no line ending, so FILE may have been cut short"
+    write_file("cut.txt", run_command("store boot").stdout[..16])
+    expect_refusal("store load descent cut.txt", 1, "params: not updated: line 1 {reason}")
+    write_file("cut.txt", "descent.kp = 2.5\ndescent.ki = 0.0")
+    expect_refusal("store load descent cut.txt", 1, "line 2 {reason}")
+    write_file(
+      "both.txt",
+      "radar.bias_m = 0  # default\nradar.scale = 1.03\ndescent.kp = 1  # defa",
+    )
+    expect_refusal("store load radar both.txt", 1, "line 3 {reason}")
+  })
+}
+
 // Returns how a command ends, and the files that it leaves, if it starts from these blocks.
 fn run_from(gains_blocks: [Block; 3], command: Str) -> (CommandResult, [List<u8>?; 3]) {
   for id, block in gains_blocks { put(id, block, hit(radar(1, 0.5), id)) }
