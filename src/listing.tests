@@ -100,6 +100,11 @@ fn Typed.bytes(self) -> List<u8> {
   concat([line, "#", comment.filter(byte => byte != '\n')])
 }
 
+// The word that this line has for `gains`.
+fn Typed.word(self) -> Text? {
+  if @setting is some((:gains, n, value)) { "p_{n}={schema.value_text(value)}" } else { none }
+}
+
 fn Typed.is_marked(self) -> Bool {
   line = @bytes()
   ended = if @has_cr { line[..] } else { line.strip_suffix("\r") else line }  // CR LF is an ending
@@ -119,8 +124,8 @@ test "however a listing is laid out, it gives just the group's values" (
       contents.extend(if line.has_cr { "\r\n" } else { "\n" })
     }
 
-    if line.setting is some((:gains, n, value)) {
-      expected.push("p_{n}={schema.value_text(value)}")
+    if line.word() is some(word) {
+      expected.push(word)
       if line.is_marked() { marked.push(i + 1) }
     }
   }
@@ -131,5 +136,16 @@ test "however a listing is laid out, it gives just the group's values" (
     expect words_for("gains", contents) fails Mistake.no_lines("gains")
   } else {
     expect words_for("gains", contents) == expected
+  }
+}
+
+test "wherever a listing is cut, it's refused or gives the first of the whole one's words" (
+  lines: List<Typed>,
+) {
+  whole = lines.flat_map(line => concat([line.bytes(), if line.has_cr { "\r\n" } else { "\n" }]))
+  all_words = lines.filter_map(line => line.word())
+  for size in 0..whole.size {
+    words = words_for("gains", whole[..size]) catch _ { continue }
+    expect whole[size - 1] == '\n' and words == all_words.first_items(words.size)
   }
 }
