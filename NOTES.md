@@ -17,7 +17,7 @@
     lists it as dropped.
 11. A load stores all of FILE's values for that group, exactly and as one update, or none of them.
 12. A load changes no other group's values.
-13. A load never stores a value from a line that's marked as a default.
+13. A load never stores a value from a line that's marked as a default or lacks its ending.
 
 ## Other rules
 - An update that reached only the first copy is undone, since the other two still agree. So restoring

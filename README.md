@@ -87,8 +87,8 @@ FILE is a file or a pipe, such as /dev/stdin, and may have been edited:
 
 Each line is `GROUP.NAME = NUMBER`, with a number that `set` takes, and the lines come in any order.
 Spaces and tabs may come at either end and around the `=`. A `#` starts a comment, and blank lines are
-skipped. Lines end with LF or CRLF, and the last needs neither. Other groups' lines are skipped,
-whatever the schema says of them, but they must have the same form.
+skipped. Every line ends with LF or CRLF, so a last line with neither is malformed, whatever it holds.
+Other groups' lines are skipped, whatever the schema says of them, but they must have the same form.
 
 GROUP's lines are the words of one `set`, and all that's said here of `set` goes for them. So a stored
 group keeps any value that FILE doesn't name, and loading the whole of a held group gives up its newer
@@ -133,8 +133,8 @@ rename wasn't reached, and otherwise moves them into place. It needs neither NEW
 src/switching.stet has the steps.
 
 ## Limits
-- `load` can't tell that a listing was cut short, as when a pipe's writer dies, if what's left has the
-  right form. It stores the lines that it got, even if the last has lost some digits.
+- `load` can't see a cut that falls just after a line's ending, as when a pipe's writer dies there. It
+  stores the lines that it got, and a stored group keeps its other values.
 - An upgrade needs room for a second set of copies and for both schemas, and an atomic rename.
 - After an interrupted upgrade, boot before you restore or remove files. It survives the loss of any
   one of them but schema.json, but the upgrading.* files may have the only copies of the values in force.
@@ -188,8 +188,10 @@ that weren't there before.
 - That `set` gets one word for each of the group's lines, and no others. A word is its line without the
   group's name, spaces, tabs and comment. A line is only taken for blank if it has nothing but spaces,
   tabs and a comment.
-- If a line is found to be malformed, or the group has no line, the store isn't opened. The load prints
-  nothing on standard output, and exits with 1. It's refused for the first malformed line.
+- No word comes from a line that's marked as a default, or from a listing whose last line has no ending.
+- If a line is found to be malformed, or the group has a marked line or none, the store isn't opened.
+  The load prints nothing on standard output, and exits with 1. It's refused for the first malformed
+  line, or else for the group's first marked one.
 
 **Upgrading**
 - An upgrade only goes ahead if each old group's three copies are good and alike, or are all found to
@@ -239,7 +241,7 @@ No index or arithmetic in the program's own code can fail.
   codes of `boot` and `check` other than 3.
 - That a valid `set` is accepted, that a bad schema is refused, and that a block which was stored under
   other names is seen to hold other parameters.
-- Which lines of a listing are malformed, how the refusal is worded, and that a FILE which can't be
+- Which other lines of a listing are malformed, how the refusal is worded, and that a FILE which can't be
   read gives exit code 2. Also that what `boot` prints can be loaded back.
 - That an upgrade moves its new copies into place, and that one which is interrupted leaves all the old
   values or all the new ones. This covers how a later run tells which schema is in force, which files it

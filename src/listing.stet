@@ -1,12 +1,18 @@
 // Reads what `boot` or `check` printed, which may have been edited since.
 import ./schema { Value }
 
-pub type Mistake = malformed(line_number: Int) | marked(line_number: Int) | no_lines(group: Text)
+pub type Mistake =
+  | malformed(line_number: Int)
+  | cut_short(line_number: Int)
+  | marked(line_number: Int)
+  | no_lines(group: Text)
 
 Mistake is Shown {
   fn text(self) -> LogLine {
     match self {
       :malformed(line_number) => "line {line_number} isn't GROUP.NAME = NUMBER, with at most 9 decimal places and under 9.2e9"
+      :cut_short(line_number) =>
+        "line {line_number} has no line ending, so FILE may have been cut short"
       :marked(line_number) =>
         "line {line_number} is marked as a default, and removing the mark stores its value"
       :no_lines(group) => "the listing has no line for {group}"
@@ -90,21 +96,26 @@ pub fn words_for(group: Str, contents: [u8]) -> List<Text> {
   }
 
   claim succeeds
-    == ((every line in contents.lines() { parse_line(line) is not :malformed })
+    == (contents.ends_with("\n")
+      and (every line in contents.lines() { parse_line(line) is not :malformed })
       and (every line in contents.lines() { not is_default_of(group, parse_line(line)) })
       and any line in contents.lines() { word_in(parse_line(line), group) is not none })
 
-  // The first malformed line is the one that's named.
+  // The first malformed line is the one that's named. A last line with no ending always is one.
   claim every i, line in contents.lines() {
-    if parse_line(line) is :malformed
-        and every earlier in contents.lines()[..i] { parse_line(earlier) is not :malformed } {
-      fails Mistake.malformed(i + 1)
+    if every earlier in contents.lines()[..i] { parse_line(earlier) is not :malformed } {
+      if i + 1 == contents.lines().size and not contents.ends_with("\n") {
+        fails Mistake.cut_short(i + 1)
+      } else {
+        parse_line(line) is not :malformed or fails Mistake.malformed(i + 1)
+      }
     }
   }
 
   // If there's none, it's the first of the group's marked lines.
   claim every i, line in contents.lines() {
     if is_default_of(group, parse_line(line))
+        and contents.ends_with("\n")
         and (every earlier in contents.lines()[..i] {
           not is_default_of(group, parse_line(earlier))
         })
@@ -113,18 +124,21 @@ pub fn words_for(group: Str, contents: [u8]) -> List<Text> {
     }
   }
 
+  lines = contents.lines()
   var words = List<Text>(), first_marked: Int? = none
-  for i, line in contents.lines() {
+  for i, line in lines {
+    invariant not (0 < i and i == lines.size) or contents.ends_with("\n")
     invariant if first_marked is some(line_number) {
-      1 <= line_number <= i and is_default_of(group, parse_line(contents.lines()[line_number - 1]))
+      1 <= line_number <= i and is_default_of(group, parse_line(lines[line_number - 1]))
     }
 
     invariant every j in 0..i {
-      if is_default_of(group, parse_line(contents.lines()[j])) {
+      if is_default_of(group, parse_line(lines[j])) {
         first_marked is some(line_number) and line_number <= j + 1
       }
     }
 
+    if i + 1 == lines.size and not contents.ends_with("\n") { fail Mistake.cut_short(i + 1) }
     match parse_line(line) {
       :blank => {}
       :setting(owner, word, has_mark) => if owner == group {

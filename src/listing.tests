@@ -7,15 +7,15 @@ test "a group's lines become words, in the listing's order" {
 
 test "a number is passed on as it was written" {
   number = each("+1", ".5", "1.", "-1e-9", "1.5E3", "0.1000000000", "9223372036.854775807")
-  expect words_for("gains", "gains.kp = {number}") == ["kp={number}"]
+  expect words_for("gains", "gains.kp = {number}\n") == ["kp={number}"]
 }
 
 test "a repeated line is left for set to refuse" {
-  expect words_for("gains", "gains.kp = 1\ngains.kp = 1") == ["kp=1", "kp=1"]
+  expect words_for("gains", "gains.kp = 1\ngains.kp = 1\n") == ["kp=1", "kp=1"]
 }
 
 test "a listing needs a line for the group" {
-  contents = each("", "\n", " \t\r\n", "# gains.kp = 1", "gain.kp = 1", "radar.gains = 1")
+  contents = each("", "\n", " \t\r\n", "# gains.kp = 1\n", "gain.kp = 1\n", "radar.gains = 1\n")
   expect words_for("gains", contents) fails Mistake.no_lines("gains")
 }
 
@@ -58,9 +58,15 @@ test "the first malformed line is named, whichever group is loaded" {
 
 test "odd bytes are only allowed in a comment" {
   odd: List<u8> = each([0xe9], [0], ['\r'], [0xef, 0xbb, 0xbf])
-  expect words_for("gains", concat(["gains.kp = 1 # ", odd])) == ["kp=1"]
-  expect words_for("gains", concat(["gains.kp = 1", odd])) fails Mistake.malformed(1)
-  expect words_for("gains", concat([odd, "gains.kp = 1"])) fails Mistake.malformed(1)
+  expect words_for("gains", concat(["gains.kp = 1 # ", odd, "\n"])) == ["kp=1"]
+  expect words_for("gains", concat(["gains.kp = 1", odd, "\r\n"])) fails Mistake.malformed(1)
+  expect words_for("gains", concat([odd, "gains.kp = 1\n"])) fails Mistake.malformed(1)
+}
+
+test "a last line with no ending is malformed, whatever it holds" {
+  last = each("gains.ki = 2", "gains.ki = 2\r", "radar.bias = 1", "gains.k", "# note", " ", "\r")
+  expect words_for(each("gains", "thrust"), "gains.kp = 1\n{last}") fails Mistake.cut_short(2)
+  expect words_for("gains", "gains\n{last}") fails Mistake.malformed(1)
 }
 
 test "the group's first marked line is named, unless any line is malformed" {
@@ -130,7 +136,9 @@ test "however a listing is laid out, it gives just the group's values" (
     }
   }
 
-  if marked.first() is some(line_number) {
+  if not has_last_ending and lines.last() is some(last) and not last.bytes().is_empty() {
+    expect words_for("gains", contents) fails Mistake.cut_short(lines.size)
+  } else if marked.first() is some(line_number) {
     expect words_for("gains", contents) fails Mistake.marked(line_number)
   } else if expected.is_empty() {
     expect words_for("gains", contents) fails Mistake.no_lines("gains")

@@ -1411,11 +1411,19 @@ test "groups are loaded from saved and edited listings, and bad ones are refused
       expect result.exit_code == 0 and result.stdout == "{group}: stored generation 1\n"
     }
 
-    write_file(
-      "edited.txt",
-      "# Wednesday\r\n\r\n\tdescent.kd=0.35   # was 0.3\r\ndescent2.kp = 4\r\n"
-        + "radar.scale = 7\r\n  descent.kp\t= 2.5",
+    edited = "# Wednesday\r\n\r\n\tdescent.kd=0.35   # was 0.3\r\ndescent2.kp = 4\r\n"
+      + "radar.scale = 7\r\n  descent.kp\t= 2.5"
+    write_file("edited.txt", edited)
+    expect_refusal(
+      "store load descent edited.txt",
+      1,
+      "line 6 has no line ending, so FILE may have been cut short",
     )
+    expect run_command("store check") == CommandResult {
+      stdout: "descent.kp = 1.25\ndescent.ki = 0.04\ndescent.kd = 0.3\n{radar_lines}",
+    }
+
+    write_file("edited.txt", "{edited}\r\n")
     expect run_command("store load descent edited.txt")
       == CommandResult { stdout: "descent: stored generation 2\n" }
 

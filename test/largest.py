@@ -74,7 +74,7 @@ assert done.returncode == 0 and done.stdout.endswith("g1023.p498 = 7\ng1023.p499
 
 # The whole listing brings that group's values back. Every line is checked, to the last.
 with open("saved.txt", "w") as file:
-    file.write(values + "g0.p0 = 1,5")
+    file.write(values + "g0.p0 = 1,5\n")
 
 done = run("load", "g0", "saved.txt")
 assert (done.returncode, done.stdout) == (1, "") and "line 512001 " in done.stderr, done.stderr[-500:]

@@ -95,6 +95,8 @@ done
 expect_exit 0 boot
 cp out values
 "$PROGRAM" store boot | expect_exit 0 load radar /dev/stdin
+head -c 16 values | expect_exit 1 load descent /dev/stdin
+expect_report 'FILE may have been cut short'
 
 # A load that's waiting for the rest of its pipe holds nobody up, and stores nothing yet.
 mkfifo pipe
