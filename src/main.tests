@@ -1266,6 +1266,17 @@ test "a run that waits behind an upgrade uses the schema that it left" with scen
   })
 }
 
+const old_is_in_force: Str = "params: an upgrade was interrupted, and the old schema is in force\n"
+
+test "the old schema is named if upgrading.from is still empty and upgrading.to is lost"
+    with scenarios {
+  with_next_schema(() => {
+    write_file("store/upgrading.from", "")
+    expect run_command("store boot")
+      == CommandResult { stdout: stored_values, stderr: old_is_in_force }
+  })
+}
+
 // A model of upgrades. It starts from what's to happen to each group and parameter, and works out
 // from that the two schemas, the words and all that's to be printed.
 type ParameterEdit = keep | rename | remove | narrow
