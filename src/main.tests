@@ -1277,6 +1277,50 @@ test "the old schema is named if upgrading.from is still empty and upgrading.to 
   })
 }
 
+// Fails one change of an upgrade and every change after it, which leaves what a kill would.
+fn cut_upgrade(passing: Int) {
+  _ = fail_upgrade([passing] + List.filled(max_upgrade_changes, 0))
+}
+
+fn store_files() -> Map<Text, List<u8>> {
+  var found = Map<Text, List<u8>>()
+  main_host().edit_disk(fake => {
+    for path, contents in fake.files {
+      if path.starts_with("store/") { found[path] = contents }
+    }
+  })
+
+  found
+}
+
+// Tries each file of the store but schema.json, whatever an upgrade has named it.
+fn each_file() -> Text {
+  each(store_files().keys().filter(path => path != "store/schema.json").sorted())
+}
+
+// The command gives that schema's values, and names that schema unless no trace of the upgrade is
+// left.
+fn expect_told(is_new: Bool, command: Str) {
+  has_trace = store_files().any((path, _) => path.starts_with("store/upgrading."))
+  result = run_command("store {command}")
+  expect result.stdout == if is_new { upgraded_values } else { stored_values }
+  expect result.stderr.contains("the new schema is in force") == (has_trace and is_new)
+  expect result.stderr.contains("the old schema is in force") == (has_trace and not is_new)
+}
+
+test "wherever an upgrade is cut and whichever file is lost, the right schema is named"
+    with scenarios {
+  set_time_limit(120s)
+  with_next_schema(() => {
+    cut_upgrade(each(0..max_upgrade_changes))
+    is_new = is_upgraded()
+    remove_file(each_file())
+    expect_told(is_new, "check")
+    expect_told(is_new, "boot")
+    expect is_upgraded() == is_new and do_files_suit_schema()
+  })
+}
+
 // A model of upgrades. It starts from what's to happen to each group and parameter, and works out
 // from that the two schemas, the words and all that's to be printed.
 type ParameterEdit = keep | rename | remove | narrow
