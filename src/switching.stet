@@ -140,7 +140,7 @@ fn Store.find_upgrade(edit self, current: [u8]) {
   staged = [names.has(staged_name(0)), names.has(staged_name(1)), names.has(staged_name(2))]
   if not (has_to or has_from or staged.has(true)) { return }
 
-  in_force = judge(has_to, has_from and @came_from(current), staged)
+  in_force = judge(has_to, @compare(from_name, current), staged)
   @unfinished_upgrade = in_force
   @unreported.push("params: an upgrade was interrupted, and {in_force.clause}")
 }
@@ -148,18 +148,27 @@ fn Store.find_upgrade(edit self, current: [u8]) {
 // There are two signs that step 3 wasn't reached, so that it's still known if one file is lost or
 // schema.json is edited. The second doesn't count once step 4 has moved a copy, which shows as a
 // gap at the start: the copies are staged and moved from a to c, and only removed from c to a.
-fn judge(has_to: Bool, is_schema_as_before: Bool, staged: [Bool; 3]) -> InForce {
+// upgrading.from is whole before any copy is staged, so it may have been cut off if there's none.
+fn judge(has_to: Bool, from: Likeness, staged: [Bool; 3]) -> InForce {
   has_moved_a_copy = staged is [false, _, true]
-  if has_to or (is_schema_as_before and not has_moved_a_copy) { :old_schema } else { :new_schema }
+  if has_to or (from is :same and not has_moved_a_copy) { return :old_schema }
+  if from is :damaged and not staged.has(true) { :old_schema } else { :new_schema }
 }
 
-fn Store.came_from(edit self, current: [u8]) -> Bool {
-  contents = @folder.read(from_name, max_bytes: current.size) catch e {
-    if e.reason is not :too_large { @record_problem(e.unquoted()) }
-    return false
+// How a schema that an upgrade wrote compares with schema.json. A damaged one is no schema at all.
+type Likeness = missing | unreadable | damaged | different | same
+
+fn Store.compare(edit self, name: Str, current: [u8]) -> Likeness {
+  contents = @folder.read(name, max_bytes: current.size) catch e {
+    if e.reason is :missing { return :missing }
+    if e.reason is :too_large { return :different }
+    @record_problem(e.unquoted())
+    return :unreadable
   }
 
-  contents == current
+  if contents == current { return :same }
+  _ = schema.parse(contents) catch _ { return :damaged }
+  :different
 }
 
 // Returns the name of the file that has this copy of the values in force.
