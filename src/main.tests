@@ -1278,8 +1278,8 @@ test "the old schema is named if upgrading.from is still empty and upgrading.to 
 }
 
 // Fails one change of an upgrade and every change after it, which leaves what a kill would.
-fn cut_upgrade(passing: Int) {
-  _ = fail_upgrade([passing] + List.filled(max_upgrade_changes, 0))
+fn cut_upgrade(passing: Int) -> CommandResult {
+  fail_upgrade([passing] + List.filled(max_upgrade_changes, 0))
 }
 
 fn store_files() -> Map<Text, List<u8>> {
@@ -1312,12 +1312,72 @@ test "wherever an upgrade is cut and whichever file is lost, the right schema is
     with scenarios {
   set_time_limit(120s)
   with_next_schema(() => {
-    cut_upgrade(each(0..max_upgrade_changes))
+    _ = cut_upgrade(each(0..max_upgrade_changes))
     is_new = is_upgraded()
     remove_file(each_file())
     expect_told(is_new, "check")
     expect_told(is_new, "boot")
     expect is_upgraded() == is_new and do_files_suit_schema()
+  })
+}
+
+// Cuts an upgrade off just before it replaces schema.json, or just after.
+fn cut_at_switch(is_after: Bool) {
+  had = scenarios.read_file("store/schema.json")
+  for passing in 0..max_upgrade_changes {
+    is_at_switch = cut_upgrade(passing).stderr.contains("it isn't known which schema is in force")
+    if is_at_switch and (scenarios.read_file("store/schema.json") != had) == is_after { return }
+    expect run_command("store boot").exit_code == 0
+  }
+
+  panic("some cut is at the switch")
+}
+
+// What may keep a run from seeing how far an upgrade got. Each can be undone.
+type Obscurity = radar_is_widened | unreadable(path: Text)
+
+fn while_obscured(obscurity: Obscurity, scene: fn()) {
+  had = scenarios.read_file("store/schema.json") else panic("it's never lost")
+  match obscurity {
+    :radar_is_widened => write_file("store/schema.json", had.replace(`"max": 10}`, `"max": 20}`))
+    :unreadable(path) => main_host().edit_disk(fake => fake.denied = [path])
+  }
+
+  scene()
+  write_file("store/schema.json", had)
+  main_host().edit_disk(fake => fake.denied = [])
+}
+
+const cannot_tell: Str =
+  "params: an upgrade was interrupted, and the folder doesn't show which " + "schema is in force\n"
+
+fn expect_no_guess(command: Str) {
+  before = store_files()
+  result = run_command("store {command}")
+  expect result.exit_code == 2 and result.stdout == "" and store_files() == before
+  expect result.stderr.contains(cannot_tell) and result.stderr.ends_with("and then boot again\n")
+}
+
+test "no command guesses if upgrading.to is lost, and then an edit or a read error hides the rest"
+    with scenarios {
+  with_next_schema(() => {
+    write_file("saved.txt", "gains.ki = 7\n")
+    cut_at_switch(is_after: false)
+    remove_file("store/upgrading.to")
+    while_obscured(each(:radar_is_widened, :unreadable("store/upgrading.from")), () => {
+      for command in [
+        "boot",
+        "check",
+        "set gains ki=7",
+        "load gains saved.txt",
+        "upgrade next.json",
+      ] {
+        expect_no_guess(command)
+      }
+    })
+
+    expect run_command("store boot")
+      == CommandResult { stdout: stored_values, stderr: old_is_in_force }
   })
 }
 
