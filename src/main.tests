@@ -1381,6 +1381,32 @@ test "no command guesses if upgrading.to is lost, and then an edit or a read err
   })
 }
 
+test "whatever obscures a cut upgrade, a boot is right or changes nothing, and the next is right"
+    with scenarios {
+  set_time_limit(120s)
+  with_next_schema(() => {
+    _ = cut_upgrade(each(0..max_upgrade_changes))
+    is_new = is_upgraded()
+    if each(false, true) { remove_file(each_file()) }
+    obscurity: Obscurity = if each(false, true) {
+      :radar_is_widened
+    } else {
+      :unreadable(each_file())
+    }
+
+    while_obscured(obscurity, () => {
+      if run_command("store check").exit_code == 2 {
+        expect_no_guess("boot")
+      } else {
+        expect_told(is_new, "boot")
+      }
+    })
+
+    expect_told(is_new, "boot")
+    expect is_upgraded() == is_new and do_files_suit_schema()
+  })
+}
+
 // A model of upgrades. It starts from what's to happen to each group and parameter, and works out
 // from that the two schemas, the words and all that's to be printed.
 type ParameterEdit = keep | rename | remove | narrow
