@@ -12,12 +12,15 @@
    outvote it, or if I set or load that whole group.
 8. Reading a `check` slowly holds nobody up.
 9. However an upgrade is interrupted, I get the old schema with all the old values, or the new schema with
-   all the new ones, and never a mix.
+   all the new ones, and never a mix. That holds even if one file other than schema.json is lost, and
+   I'm never told the wrong one.
 10. A finished upgrade carries every stored value over exactly, to the same or the renamed parameter, or
     lists it as dropped.
 11. A load stores all of FILE's values for that group, exactly and as one update, or none of them.
 12. A load changes no other group's values.
 13. A load never stores a value from a line that's marked as a default or lacks its ending.
+14. Where the folder can't show which schema is in force, no command guesses. The loss of one file other
+    than schema.json, by itself, never leads to that refusal.
 
 ## Other rules
 - An update that reached only the first copy is undone, since the other two still agree. So restoring
@@ -80,7 +83,8 @@
   that fails, they write nothing else. `check` reports it, prints the values that a boot would, and
   counts it as something to repair.
 - Editing schema.json by hand after an interrupted upgrade doesn't change whether it's finished or
-  undone, and the edit is kept. But putting back the exact old schema undoes an upgrade that hasn't
-  yet replaced a copy.
-- The names upgrading.to, upgrading.from, upgrading.a, upgrading.b and upgrading.c in the folder are the
-  program's own. Every run lists the folder to look for them, and exits with 2 if it can't.
+  undone, and the edit is kept, though it may stop every command until it's undone. But putting back the
+  exact old schema undoes an upgrade that hasn't yet touched an old copy.
+- The names upgrading.to, upgrading.new, upgrading.from, upgrading.done, upgrading.a, upgrading.b and
+  upgrading.c in the folder are the program's own. Every run lists the folder to look for them, and
+  exits with 2 if it can't.

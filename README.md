@@ -38,7 +38,7 @@ report before they write, during their turn.
 |-|-|
 | 0 | All is well, or has been repaired |
 | 1 | `check` found something to repair, `boot` left a group held, or `set`, `load` or `upgrade` was refused |
-| 2 | The command line, the folder, the schema, FILE or NEW can't be used |
+| 2 | The command line, the folder, the schema, FILE or NEW can't be used, or the folder doesn't show which schema is in force |
 | 3 | `boot` or `check` used defaults. This comes before 1 and 4 |
 | 4 | A file couldn't be read or written. Values are still printed. `set` and `load` say whether they stored them, and `upgrade` which schema is in force. This comes before 1 |
 | 5 | The output was lost |
@@ -135,9 +135,14 @@ src/switching.stet has the steps.
 ## Limits
 - `load` can't see a cut that falls just after a line's ending, as when a pipe's writer dies there. It
   stores the lines that it got, and a stored group keeps its other values.
-- An upgrade needs room for a second set of copies and for both schemas, and an atomic rename.
+- An upgrade needs room for a second set of copies and for three more schemas, and an atomic rename.
 - After an interrupted upgrade, boot before you restore or remove files. It survives the loss of any
   one of them but schema.json, but the upgrading.* files may have the only copies of the values in force.
+- After an interrupted upgrade, boot before you edit schema.json. If the cut came just after that file
+  was replaced, or upgrading.to is lost, an edit can hide which schema is in force. So can a read error
+  on upgrading.from or upgrading.new. Every command then says so, prints no values, changes no file and
+  exits with 2. Once the file can be read, or the edit is undone byte for byte, a boot goes on as usual.
+  Those two files have the old schema and the new one, to compare with.
 - An upgrade that's cut off before it prints never lists its dropped values, even if a boot finishes it.
 - A copy that holds other parameters never makes a group held, since its generation can't be compared.
   So if a group's parameters are edited while one file suits the edit, repair overwrites the other two.

@@ -122,7 +122,7 @@ fn expected_file(in_force: InForce, id: CopyId) -> List<u8> {
 }
 
 // More than the changes that a switch makes to the disk.
-const max_switch_changes = 50
+const max_switch_changes = 65
 
 fn switch() -> InForce? {
   var store = open_to_edit("store")
@@ -185,11 +185,20 @@ test "wherever a switch stops, all three copies go with the schema, and it tells
 test "wherever a switch stops, losing or spoiling one file costs at most one copy" {
   _ = cut_a_switch(each(0..max_switch_changes))
   in_force = schema_in_force()
-  name = each(to_name, from_name, "upgrading.a", "upgrading.c", "a.params", "c.params")
+  name = each(
+    to_name,
+    new_name,
+    from_name,
+    done_name,
+    "upgrading.a",
+    "upgrading.c",
+    "a.params",
+    "c.params",
+  )
   if not io.exists("store/{name}") { return }
   if each(false, true) { io.remove("store/{name}") } else { io.save("store/{name}", "damaged") }
 
-  expected = if name == to_name or name == from_name { 3 } else { 2 }
+  expected = if [to_name, new_name, from_name, done_name].has(name) { 3 } else { 2 }
   expect count_copies(in_force) >= expected
   _ = open_to_edit("store")
   expect count_copies(in_force) >= expected and schema_in_force() == in_force
@@ -198,8 +207,16 @@ test "wherever a switch stops, losing or spoiling one file costs at most one cop
 test "an edit of the schema after a cut is kept, and doesn't change which copies are used" {
   _ = cut_a_switch(each(0..max_switch_changes))
   in_force = schema_in_force()
-  edited = `{ "groups": [] }`
+  var edited = `{ "groups": [] }`
   io.save("store/schema.json", edited)
+
+  // Just after step 3, this folder is what an edit and the loss of upgrading.to leave just before.
+  if in_force is :new_schema and io.exists("store/{from_name}") {
+    expect open_to_edit("store") fails Undecided { .. }
+    edited = new_schema
+    io.save("store/schema.json", edited)
+  }
+
   expect_concluded(in_force)
   expect io.read("store/schema.json") == edited.bytes
 }

@@ -465,6 +465,10 @@ fn main() -> u8 {
       io.Error(reason) => io.report(2, "params: {reason}")
       json.Error(reason) => io.report(2, "params: schema.json: {reason}")
       schema.Duplicate(reason) => io.report(2, "params: schema.json: {reason}")
+      disk.Undecided(undecided) => {
+        print_report(undecided.report)
+        2
+      }
     }
   }
 

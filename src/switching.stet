@@ -1,16 +1,20 @@
 // Replaces schema.json and the three copies together, so that a cut never leaves a mix.
 //
-//  1. Write upgrading.to, which is the new schema, and upgrading.from, which is the old one.
+//  1. Write the new schema as upgrading.to and upgrading.new, and the old one as upgrading.from.
 //  2. Write the new copies as upgrading.a, upgrading.b and upgrading.c.
 //  3. Rename upgrading.to over schema.json. From here on, the new schema is in force.
-//  4. Rename each new copy over the old one, and then remove upgrading.from.
+//  4. Rename upgrading.from to upgrading.done, and then remove upgrading.new.
+//  5. Rename each new copy over the old one, and then remove upgrading.done.
 //
 // There are three whole copies of the values in force at every step. A run that finds any of these
-// files removes them if step 3 wasn't reached, and otherwise does step 4.
+// files removes them if step 3 wasn't reached, and otherwise does the rest. If it can't tell, it
+// stops.
 part of disk
 
 const to_name: Str = "upgrading.to"
+const new_name: Str = "upgrading.new"
 const from_name: Str = "upgrading.from"
+const done_name: Str = "upgrading.done"
 
 fn staged_name(id: CopyId) -> Text { "upgrading.{voting.letter(id)}" }
 
@@ -26,7 +30,7 @@ pub fn read_schema(path: Path) -> List<u8> { io.read(path) }
 
 // Returns the schema that's in force afterwards, or none if a failure has left that unknown.
 pub fn Store.switch_schema(edit self, new_schema: [u8], slots: Slots) -> InForce? {
-  // The schema is only replaced once all five files are on the disk, and no copy is replaced
+  // The schema is only replaced once all six files are on the disk, and no copy is replaced
   // before.
   claim before io.Folder.rename(_, from, to) {
     (from == to_name and to == schema_name and has_staged(new_schema, slots))
@@ -77,12 +81,13 @@ spec fn was_written(name: Str) -> Bool {
 }
 
 fn Store.stage_upgrade(edit self, new_schema: [u8], slots: Slots) {
-  // A copy is only staged after the two files that show that it isn't in force yet. It has the
+  // A copy is only staged after the three files that show that it isn't in force yet. It has the
   // given blocks, and in every other slot the bytes that were just read from that copy.
   claim before io.Folder.stage(_, _, contents, at) {
-    (at == to_name and contents == new_schema)
+    ((at == to_name or at == new_name) and contents == new_schema)
       or at == from_name
       or (was_written(to_name)
+        and was_written(new_name)
         and was_written(from_name)
         and last Store.read_whole_blocks(_, id) returned had
         and at == staged_name(id)
@@ -91,6 +96,7 @@ fn Store.stage_upgrade(edit self, new_schema: [u8], slots: Slots) {
 
   claim if succeeds {
     was_written(to_name)
+      and was_written(new_name)
       and was_written(from_name)
       and every id in 0..3 { was_written(staged_name(id)) }
   }
@@ -99,6 +105,7 @@ fn Store.stage_upgrade(edit self, new_schema: [u8], slots: Slots) {
 
   @settle()
   @folder.stage(schema_name, new_schema, at: to_name)
+  @folder.stage(schema_name, new_schema, at: new_name)
   @folder.stage(schema_name, @folder.read(schema_name), at: from_name)
   for id in 0..3 {
     contents = with_slots(@read_whole_blocks(id), slots)
@@ -132,27 +139,64 @@ fn with_slots(take contents: List<u8>, slots: Slots) -> List<u8> {
   contents
 }
 
+// The folder doesn't show which schema is in force. The lines say so, and what to do.
+pub data Undecided { report: List<Text> }
+
 // Looks for what an interrupted upgrade left. `current` is what schema.json has.
 fn Store.find_upgrade(edit self, current: [u8]) {
   names = @folder.list_names()
-  has_to = names.has(to_name)
-  has_from = names.has(from_name)
   staged = [names.has(staged_name(0)), names.has(staged_name(1)), names.has(staged_name(2))]
-  if not (has_to or has_from or staged.has(true)) { return }
+  has_schema = [to_name, new_name, from_name, done_name].any(name => names.has(name))
+  if not (has_schema or staged.has(true)) { return }
 
-  in_force = judge(has_to, @compare(from_name, current), staged)
+  is_done = names.has(done_name)
+  new = @compare(new_name, current)
+  from = @compare(if is_done { done_name } else { from_name }, current)
+  verdict: InForce? = if names.has(to_name) {
+    :old_schema
+  } else if is_done {
+    // Putting the old schema back undoes the upgrade for as long as the old copies are all there.
+    if from is :same and new is not :missing and names.has(file_name(0)) {
+      :old_schema
+    } else {
+      :new_schema
+    }
+  } else {
+    judge(from, new, staged)
+  }
+
+  in_force = verdict else fail Undecided {
+    report: @take_unreported() + [
+      "params: an upgrade was interrupted, and the folder doesn't show which schema is in force",
+      "params: undo any edit of schema.json, make the upgrading.* files readable, and then boot again",
+    ],
+  }
+
   @unfinished_upgrade = in_force
   @unreported.push("params: an upgrade was interrupted, and {in_force.clause}")
 }
 
-// There are two signs that step 3 wasn't reached, so that it's still known if one file is lost or
-// schema.json is edited. The second doesn't count once step 4 has moved a copy, which shows as a
+// upgrading.to is gone, either by step 3 or because it was lost, and only schema.json can show
+// which. Differing from the old schema isn't enough, since an edit does that too.
+table judge(from: Likeness, new: Likeness, staged: [Bool; 3]) -> InForce? {
+  _     | :missing | _                     => judge_without_new(from, staged)
+  _     | :damaged | [true, true, true]    => judge_without_new(from, staged)
+  :same | _        | _                     => :old_schema
+  _     | _        | [false, false, false] => :old_schema
+  _     | :same    | [true, true, _] or [true, _, true] or [_, true, true] => :new_schema
+  _     | _        | _                     => none
+}
+
+// If upgrading.new is the file that was lost, upgrading.to wasn't. Earlier releases wrote no
+// upgrading.new, and kept upgrading.from until they had moved the copies. A moved copy shows as a
 // gap at the start: the copies are staged and moved from a to c, and only removed from c to a.
-// upgrading.from is whole before any copy is staged, so it may have been cut off if there's none.
-fn judge(has_to: Bool, from: Likeness, staged: [Bool; 3]) -> InForce {
-  has_moved_a_copy = staged is [false, _, true]
-  if has_to or (from is :same and not has_moved_a_copy) { return :old_schema }
-  if from is :damaged and not staged.has(true) { :old_schema } else { :new_schema }
+table judge_without_new(from: Likeness, staged: [Bool; 3]) -> InForce? {
+  _           | [false, _, true]      => :new_schema
+  :same       | _                     => :old_schema
+  :unreadable | _                     => none
+  :damaged    | [false, false, false] => :old_schema  // It was cut off as it was written.
+  _           | [true, false, false]  => none
+  _           | _                     => :new_schema
 }
 
 // How a schema that an upgrade wrote compares with schema.json. A damaged one is no schema at all.
@@ -195,19 +239,20 @@ fn Store.conclude_upgrade(edit self, in_force: InForce) {
 // The new copies go first, since they'd be taken to be in force if they were left by themselves.
 fn Store.undo_upgrade(self) {
   for id in reverse 0..3 { @folder.remove(staged_name(id)) }
-  @folder.remove(from_name)
-  @folder.remove(to_name)
+  for name in [done_name, from_name, new_name, to_name] { @folder.remove(name) }
 }
 
-// A run that was killed may have left a rename unsynced. So this syncs first, and upgrading.from
+// A run that was killed may have left a rename unsynced. So this syncs first, and upgrading.done
 // stays until the end, to make sure that a later run gets here.
 fn Store.finish_upgrade(self) {
   @folder.sync()
+  if @folder.exists(from_name) { @folder.rename(from_name, done_name) }
+  @folder.remove(new_name)
   for id in 0..3 {
     if @folder.exists(staged_name(id)) { @folder.rename(staged_name(id), file_name(id)) }
   }
 
-  @folder.remove(from_name)
+  @folder.remove(done_name)
 }
 
 // Until an upgrade is concluded, a write could go to a file that's about to be replaced.
