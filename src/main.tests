@@ -1079,11 +1079,12 @@ test "an upgrade is refused with 4 if a copy can't be read or repaired" with sce
   })
 }
 
+fn gains_only() -> Text { schema_json.cut_text("]},").0 + "]}]}" }
+
 test "an upgrade blanks a new group's slot and a freed one, and leaves the others" with scenarios {
   with_store(() => {
     // Only gains is in the schema, though radar's old values are still in three slots.
-    gains_only = schema_json.cut_text("]},").0 + "]}]}"
-    write_file("store/schema.json", gains_only)
+    write_file("store/schema.json", gains_only())
     stale = radar(1, 0.5)
     for id in 0..3 {
       write_file(path_of(id), gains(5, 50) + stale + stale + stale)
@@ -1404,6 +1405,28 @@ test "whatever obscures a cut upgrade, a boot is right or changes nothing, and t
 
     expect_told(is_new, "boot")
     expect is_upgraded() == is_new and do_files_suit_schema()
+  })
+}
+
+// The upgrade also adds radar, which was removed by hand and still has its blocks.
+fn with_radar_removed(scene: fn()) {
+  with_store(() => {
+    write_file("store/schema.json", gains_only())
+    write_file("next.json", schema_json.replace(`: 0, "max": 100`, `: 0, "max": 40`))
+    scene()
+  })
+}
+
+const values_with_new_radar: Str = "gains.kp = 40\ngains.ki = -50\nradar.bias = 0  # default\n"
+
+test "a new group gets no stale values if one of the new copies is lost" with scenarios {
+  with_radar_removed(() => {
+    cut_at_switch(is_after: true)
+    remove_file("store/upgrading.{each("a", "b", "c")}")
+    for command in ["check", "boot", "boot"] {
+      result = run_command("store {command}")
+      expect result.exit_code == 3 and result.stdout == values_with_new_radar
+    }
   })
 }
 
