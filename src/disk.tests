@@ -141,16 +141,24 @@ fn schema_in_force() -> InForce {
   if io.read("store/schema.json") == new_schema.bytes { :new_schema } else { :old_schema }
 }
 
+fn read_copy(id: CopyId) -> List<u8> {
+  var store = open_to_read("store")
+  slots = [store.read(0), store.read(1), store.read(2)]
+  slots.flat_map(readings => List<u8>() + (readings[id] else blocks.blank()))
+}
+
+const copy_ids: [CopyId; 3] = [0, 1, 2]
+
 // Returns how many of the three copies read as they should under this schema.
 fn count_copies(in_force: InForce) -> Int {
-  var store = open_to_read("store"), count = 0
-  slots = [store.read(0), store.read(1), store.read(2)]
-  for id in 0..3 {
-    contents = slots.flat_map(readings => List<u8>() + (readings[id] else blocks.blank()))
-    if contents == expected_file(in_force, id) { count += 1 }
-  }
+  copy_ids.count(id => read_copy(id) == expected_file(in_force, id))
+}
 
-  count
+// Each copy reads as it should under this schema, or else as a lost file does.
+fn has_no_foreign_block(in_force: InForce) -> Bool {
+  copy_ids.all(
+    id => read_copy(id) == expected_file(in_force, id) or read_copy(id).all(byte => byte == 0)
+  )
 }
 
 fn expect_concluded(in_force: InForce) {
@@ -202,6 +210,26 @@ test "wherever a switch stops, losing or spoiling one file costs at most one cop
   expect count_copies(in_force) >= expected
   _ = open_to_edit("store")
   expect count_copies(in_force) >= expected and schema_in_force() == in_force
+}
+
+test "whichever file is lost, no block of the other schema is read or kept" {
+  _ = cut_a_switch(each(0..max_switch_changes))
+  in_force = schema_in_force()
+  io.remove("store/{each(io.list_names("store").filter(name => name != "schema.json"))}")
+  expect has_no_foreign_block(in_force)
+
+  // The runs that finish or undo it are cut off too, each one a change later than the last.
+  loses_power = each(false, true)
+  for passing in 0..max_switch_changes {
+    Fs.failing_changes = [passing] + List.filled(max_switch_changes, 0)
+    is_concluded = open_to_edit("store").unfinished_upgrade is none
+    Fs.failing_changes = []
+    if loses_power { Disk.restart(passing % 3) }
+    expect has_no_foreign_block(in_force) and count_copies(in_force) >= 2
+    if is_concluded { return }
+  }
+
+  panic("the last run isn't cut off")
 }
 
 test "an edit of the schema after a cut is kept, and doesn't change which copies are used" {
