@@ -85,6 +85,8 @@
 - Editing schema.json by hand after an interrupted upgrade doesn't change whether it's finished or
   undone, and the edit is kept, though it may stop every command until it's undone. But putting back the
   exact old schema undoes an upgrade that hasn't yet touched an old copy.
+- If one of an interrupted upgrade's new copies is lost, it's reported as blank, and repaired from the
+  other two. The old file is never used in its place.
 - The names upgrading.to, upgrading.new, upgrading.from, upgrading.done, upgrading.a, upgrading.b and
   upgrading.c in the folder are the program's own. Every run lists the folder to look for them, and
   exits with 2 if it can't.

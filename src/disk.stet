@@ -25,6 +25,8 @@ pub type Store {
   has_note: Bool = false,
   unreported: List<Text> = [],   // lines about problems, which are still to be printed
   blocked_by: io.Error? = none,  // why an upgrade couldn't be finished or undone
+  // an unfinished upgrade's new copies that were lost before they moved
+  lost_copies: List<CopyId> = [],
   pub readonly groups: List<Group>,
   pub readonly unfinished: Write? = none,    // what an earlier run's note said
   pub readonly problems: Set<Text> = Set(),  // each way in which a file has failed in this run

@@ -122,7 +122,7 @@ fn expected_file(in_force: InForce, id: CopyId) -> List<u8> {
 }
 
 // More than the changes that a switch makes to the disk.
-const max_switch_changes = 65
+const max_switch_changes = 70
 
 fn switch() -> InForce? {
   var store = open_to_edit("store")
@@ -251,9 +251,10 @@ test "an edit of the schema after a cut is kept, and doesn't change which copies
 
 test "putting the old schema back after a cut never leaves some copies old and some new" {
   _ = cut_a_switch(each(0..max_switch_changes))
+  is_untouched = files()[0] == original(0)
   io.save("store/schema.json", old_schema)
   _ = open_to_edit("store")
-  expect count_copies(:old_schema) == 3 or count_copies(:new_schema) == 3
+  expect count_copies(if is_untouched { :old_schema } else { :new_schema }) == 3
 }
 
 test "nothing is written while a switch can't be finished or undone" {

@@ -1164,7 +1164,7 @@ test "whatever fails during an upgrade, the schema and the values are all old or
 }
 
 // More than the changes that an upgrade makes to the disk.
-const max_upgrade_changes = 65
+const max_upgrade_changes = 70
 
 fn fail_upgrade(failing_changes: List<Int>) -> CommandResult {
   main_host().edit_disk(fake => fake.failing_changes = failing_changes)

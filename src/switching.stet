@@ -3,8 +3,9 @@
 //  1. Write the new schema as upgrading.to and upgrading.new, and the old one as upgrading.from.
 //  2. Write the new copies as upgrading.a, upgrading.b and upgrading.c.
 //  3. Rename upgrading.to over schema.json. From here on, the new schema is in force.
-//  4. Rename upgrading.from to upgrading.done, and then remove upgrading.new.
-//  5. Rename each new copy over the old one, and then remove upgrading.done.
+//  4. Rename upgrading.from to upgrading.done. Remove the old copies, and then upgrading.new. So
+//     if a new copy is lost, no old one can pass for it.
+//  5. Rename each new copy into place, and then remove upgrading.done.
 //
 // There are three whole copies of the values in force at every step. A run that finds any of these
 // files removes them if step 3 wasn't reached, and otherwise does the rest. If it can't tell, it
@@ -174,6 +175,12 @@ fn Store.find_upgrade(edit self, current: [u8]) {
 
   @unfinished_upgrade = in_force
   @unreported.push("params: an upgrade was interrupted, and {in_force.clause}")
+  for id in 0..3 {
+    // No copy is moved while upgrading.new is there, or before an earlier one. But if all three new
+    // copies are gone, the old ones are all that's left, and are kept.
+    is_unmoved = staged[..id].has(true) or (new is not :missing and staged.has(true))
+    if is_unmoved and not staged[id] { @lost_copies.push(id) }
+  }
 }
 
 // upgrading.to is gone, either by step 3 or because it was lost, and only schema.json can show
@@ -215,9 +222,11 @@ fn Store.compare(edit self, name: Str, current: [u8]) -> Likeness {
   :different
 }
 
-// Returns the name of the file that has this copy of the values in force.
+// Returns the name of the file that has this copy of the values in force, or would if it weren't
+// lost.
 fn Store.current_name(self, id: CopyId) -> Text {
-  is_staged = @unfinished_upgrade is some(:new_schema) and @folder.exists(staged_name(id))
+  is_staged = @unfinished_upgrade is some(:new_schema)
+    and (@lost_copies.has(id) or @folder.exists(staged_name(id)))
   if is_staged { staged_name(id) } else { file_name(id) }
 }
 
@@ -231,6 +240,7 @@ fn Store.conclude_upgrade(edit self, in_force: InForce) {
     }
 
     @unfinished_upgrade = none
+    @lost_copies = []
   } catch e {
     @block_writes(e)
   }
@@ -247,6 +257,10 @@ fn Store.undo_upgrade(self) {
 fn Store.finish_upgrade(self) {
   @folder.sync()
   if @folder.exists(from_name) { @folder.rename(from_name, done_name) }
+  for id in 0..3 {
+    if @current_name(id) != file_name(id) { @folder.remove(file_name(id)) }
+  }
+
   @folder.remove(new_name)
   for id in 0..3 {
     if @folder.exists(staged_name(id)) { @folder.rename(staged_name(id), file_name(id)) }
