@@ -1,5 +1,5 @@
 // The store's folder, which has schema.json and the three copies. Nothing here chooses a value.
-part switching
+part switching, earlier
 
 import io
 import json

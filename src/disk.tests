@@ -147,8 +147,6 @@ fn read_copy(id: CopyId) -> List<u8> {
   slots.flat_map(readings => List<u8>() + (readings[id] else blocks.blank()))
 }
 
-const copy_ids: [CopyId; 3] = [0, 1, 2]
-
 // Returns how many of the three copies read as they should under this schema.
 fn count_copies(in_force: InForce) -> Int {
   copy_ids.count(id => read_copy(id) == expected_file(in_force, id))

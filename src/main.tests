@@ -1430,6 +1430,43 @@ test "a new group gets no stale values if one of the new copies is lost" with sc
   })
 }
 
+// Leaves what an earlier release did if it was cut off after the switch, having moved this many
+// copies.
+fn cut_earlier_upgrade(moved: Int) {
+  had = store_files()
+  expect run_command(upgrade_command).exit_code == 0
+  write_file("store/upgrading.from", had.get("store/schema.json") else panic("it was there"))
+  for id in 0..3 {
+    if id < moved { continue }
+    write_file("store/upgrading.{voting.letter(id)}", files()[id] else panic("it was written"))
+    write_file(path_of(id), had.get(path_of(id)) else panic("it was there"))
+  }
+}
+
+test "an earlier release's upgrade is finished with no stale values, whichever file is lost"
+    with scenarios {
+  with_radar_removed(() => {
+    cut_earlier_upgrade(moved: each(0..=3))
+    if each(false, true) { remove_file(each_file()) }
+    main_host().edit_disk(fake => fake.failing_changes = [each(0..20)])
+    for command in ["check", "boot", "boot", "boot"] {
+      result = run_command("store {command}")
+      expect result.exit_code == 3 and result.stdout == values_with_new_radar
+      expect not result.stderr.contains("the old schema")
+    }
+  })
+}
+
+test "an earlier release's copy isn't taken for stale because the other two are gone"
+    with scenarios {
+  with_next_schema(() => {
+    cut_earlier_upgrade(moved: 3)
+    remove_file(path_of(0))
+    write_file(path_of(1), "")
+    expect_told(is_new: true, "boot")
+  })
+}
+
 // A model of upgrades. It starts from what's to happen to each group and parameter, and works out
 // from that the two schemas, the words and all that's to be printed.
 type ParameterEdit = keep | rename | remove | narrow

@@ -181,6 +181,9 @@ fn Store.find_upgrade(edit self, current: [u8]) {
     is_unmoved = staged[..id].has(true) or (new is not :missing and staged.has(true))
     if is_unmoved and not staged[id] { @lost_copies.push(id) }
   }
+
+  may_be_earlier = in_force is :new_schema and new is :missing and names.has(from_name)
+  if may_be_earlier and @find_stale_copy(staged) is some(id) { @lost_copies.push(id) }
 }
 
 // upgrading.to is gone, either by step 3 or because it was lost, and only schema.json can show
@@ -256,9 +259,10 @@ fn Store.undo_upgrade(self) {
 // stays until the end, to make sure that a later run gets here.
 fn Store.finish_upgrade(self) {
   @folder.sync()
+  for id in @lost_copies { @folder.remove(file_name(id)) }
   if @folder.exists(from_name) { @folder.rename(from_name, done_name) }
   for id in 0..3 {
-    if @current_name(id) != file_name(id) { @folder.remove(file_name(id)) }
+    if @folder.exists(staged_name(id)) { @folder.remove(file_name(id)) }
   }
 
   @folder.remove(new_name)
