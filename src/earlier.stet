@@ -4,6 +4,16 @@ part of disk
 
 const copy_ids: [CopyId; 3] = [0, 1, 2]
 
+// Whether the new copies can't have been made for schema.json, which must then have been edited. An
+// upgrade never changes the values of a group that both schemas describe alike.
+fn Store.were_staged_for_another(self, old_groups: [Group]) -> Bool {
+  @groups.any(group => {
+    had = copy_ids.filter_map(id => blocks.decode(try @block_in(file_name(id), group.slot)))
+    staged = copy_ids.filter_map(id => blocks.decode(try @block_in(staged_name(id), group.slot)))
+    old_groups.has(group) and not had.is_empty() and not staged.any(record => had.has(record))
+  })
+}
+
 // A new copy that was lost looks like one that was moved. But an upgrade gives a group the same
 // block in all three, so a copy is old if it has values where the other two were blanked.
 fn Store.find_stale_copy(self, staged: [Bool; 3]) -> CopyId? {

@@ -1467,6 +1467,33 @@ test "an earlier release's copy isn't taken for stale because the other two are 
   })
 }
 
+test "an earlier release's new values aren't put under an edit of the old schema" with scenarios {
+  with_store(() => {
+    write_file("next.json", schema_json.replace(`: 0, "max": 100`, `: 0, "max": 40`))
+    cut_earlier_upgrade(moved: 0)
+
+    // It was before the switch, and lost upgrading.to.
+    write_file("store/schema.json", schema_json)
+    while_obscured(
+      each(:radar_is_widened, :unreadable("store/upgrading.from")),
+      () => expect_no_guess("boot"),
+    )
+    expect run_command("store boot")
+      == CommandResult { stdout: stored_values, stderr: old_is_in_force }
+  })
+}
+
+test "a group that an earlier release's upgrade left alone doesn't keep it from being finished"
+    with scenarios {
+  with_store(() => {
+    write_file("next.json", schema_json.replace(`: 0, "max": 100`, `: 0, "max": 40`))
+    cut_earlier_upgrade(moved: each(0..3))
+    path = each_file()
+    if each(false, true) { remove_file(path) } else { write_file(path, "damaged") }
+    expect_told(is_new: true, "boot")
+  })
+}
+
 // A model of upgrades. It starts from what's to happen to each group and parameter, and works out
 // from that the two schemas, the words and all that's to be printed.
 type ParameterEdit = keep | rename | remove | narrow

@@ -162,6 +162,11 @@ fn Store.find_upgrade(edit self, current: [u8]) {
     } else {
       :new_schema
     }
+  } else if new is :missing
+      and staged[0]
+      and from is :different(old_groups)
+      and @were_staged_for_another(old_groups) {
+    none
   } else {
     judge(from, new, staged)
   }
@@ -210,19 +215,20 @@ table judge_without_new(from: Likeness, staged: [Bool; 3]) -> InForce? {
 }
 
 // How a schema that an upgrade wrote compares with schema.json. A damaged one is no schema at all.
-type Likeness = missing | unreadable | damaged | different | same
+type Likeness = missing | unreadable | damaged | different(List<Group>) | same
 
 fn Store.compare(edit self, name: Str, current: [u8]) -> Likeness {
-  contents = @folder.read(name, max_bytes: current.size) catch e {
+  // A damaged file may have any size, and one this much larger isn't schema.json before an edit.
+  contents = @folder.read(name, max_bytes: 2 * current.size) catch e {
     if e.reason is :missing { return :missing }
-    if e.reason is :too_large { return :different }
+    if e.reason is :too_large { return :different([]) }
     @record_problem(e.unquoted())
     return :unreadable
   }
 
   if contents == current { return :same }
-  _ = schema.parse(contents) catch _ { return :damaged }
-  :different
+  groups = schema.parse(contents) catch _ { return :damaged }
+  :different(groups)
 }
 
 // Returns the name of the file that has this copy of the values in force, or would if it weren't
