@@ -2,8 +2,6 @@
 // moved each new copy straight over the old one. What the names can't show, the blocks often can.
 part of disk
 
-const copy_ids: [CopyId; 3] = [0, 1, 2]
-
 // Whether the new copies can't have been made for schema.json, which must then have been edited. An
 // upgrade never changes the values of a group that both schemas describe alike.
 fn Store.were_staged_for_another(self, old_groups: [Group]) -> Bool {

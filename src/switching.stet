@@ -17,6 +17,8 @@ const new_name: Str = "upgrading.new"
 const from_name: Str = "upgrading.from"
 const done_name: Str = "upgrading.done"
 
+const copy_ids: [CopyId; 3] = [0, 1, 2]
+
 fn staged_name(id: CopyId) -> Text { "upgrading.{voting.letter(id)}" }
 
 pub table InForce | clause: Str {
@@ -147,31 +149,10 @@ pub data Undecided { report: List<Text> }
 fn Store.find_upgrade(edit self, current: [u8]) {
   names = @folder.list_names()
   staged = [names.has(staged_name(0)), names.has(staged_name(1)), names.has(staged_name(2))]
-  has_schema = [to_name, new_name, from_name, done_name].any(name => names.has(name))
-  if not (has_schema or staged.has(true)) { return }
+  has_a_schema = [to_name, new_name, from_name, done_name].any(name => names.has(name))
+  if not (has_a_schema or staged.has(true)) { return }
 
-  is_done = names.has(done_name)
-  new = @compare(new_name, current)
-  from = @compare(if is_done { done_name } else { from_name }, current)
-  verdict: InForce? = if names.has(to_name) {
-    :old_schema
-  } else if is_done {
-    // Putting the old schema back undoes the upgrade for as long as the old copies are all there.
-    if from is :same and new is not :missing and names.has(file_name(0)) {
-      :old_schema
-    } else {
-      :new_schema
-    }
-  } else if new is :missing
-      and staged[0]
-      and from is :different(old_groups)
-      and @were_staged_for_another(old_groups) {
-    none
-  } else {
-    judge(from, new, staged)
-  }
-
-  in_force = verdict else fail Undecided {
+  in_force = @find_in_force(current, names, staged) else fail Undecided {
     report: @take_unreported() + [
       "params: an upgrade was interrupted, and the folder doesn't show which schema is in force",
       "params: undo any edit of schema.json, make the upgrading.* files readable, and then boot again",
@@ -180,15 +161,26 @@ fn Store.find_upgrade(edit self, current: [u8]) {
 
   @unfinished_upgrade = in_force
   @unreported.push("params: an upgrade was interrupted, and {in_force.clause}")
-  for id in 0..3 {
-    // No copy is moved while upgrading.new is there, or before an earlier one. But if all three new
-    // copies are gone, the old ones are all that's left, and are kept.
-    is_unmoved = staged[..id].has(true) or (new is not :missing and staged.has(true))
-    if is_unmoved and not staged[id] { @lost_copies.push(id) }
+  if in_force is :new_schema { @lost_copies = @find_lost_copies(names, staged) }
+}
+
+// Returns none if the folder doesn't show it.
+fn Store.find_in_force(edit self, current: [u8], names: [Text], staged: [Bool; 3]) -> InForce? {
+  is_done = names.has(done_name)
+  new = @compare(new_name, current)
+  from = @compare(if is_done { done_name } else { from_name }, current)
+  if names.has(to_name) { return :old_schema }
+  if is_done {
+    // Putting the old schema back undoes the upgrade for as long as the old copies are all there.
+    has_old_copies = names.has(new_name) and names.has(file_name(0))
+    return if from is :same and has_old_copies { :old_schema } else { :new_schema }
   }
 
-  may_be_earlier = in_force is :new_schema and new is :missing and names.has(from_name)
-  if may_be_earlier and @find_stale_copy(staged) is some(id) { @lost_copies.push(id) }
+  if new is :missing and staged[0] and from is :different(old_groups) {
+    if @were_staged_for_another(old_groups) { return none }
+  }
+
+  judge(from, new, staged)
 }
 
 // upgrading.to is gone, either by step 3 or because it was lost, and only schema.json can show
@@ -231,6 +223,16 @@ fn Store.compare(edit self, name: Str, current: [u8]) -> Likeness {
   :different(groups)
 }
 
+// No copy is moved while upgrading.new is there, or before an earlier one. But if all three new
+// copies are gone, the old ones are all that's left, and are kept.
+fn Store.find_lost_copies(self, names: [Text], staged: [Bool; 3]) -> List<CopyId> {
+  has_moved_none = names.has(new_name) and staged.has(true)
+  var lost = copy_ids.filter(id => not staged[id] and (has_moved_none or staged[..id].has(true)))
+  may_be_earlier = names.has(from_name) and not names.has(new_name)
+  if may_be_earlier and @find_stale_copy(staged) is some(id) { lost.push_unique(id) }
+  lost
+}
+
 // Returns the name of the file that has this copy of the values in force, or would if it weren't
 // lost.
 fn Store.current_name(self, id: CopyId) -> Text {
@@ -262,7 +264,8 @@ fn Store.undo_upgrade(self) {
 }
 
 // A run that was killed may have left a rename unsynced. So this syncs first, and upgrading.done
-// stays until the end, to make sure that a later run gets here.
+// stays until the end, to make sure that a later run gets here. The sign that an earlier release's
+// copy may be stale is upgrading.from, so that copy goes first.
 fn Store.finish_upgrade(self) {
   @folder.sync()
   for id in @lost_copies { @folder.remove(file_name(id)) }
