@@ -1,5 +1,11 @@
 # Notes
 
+## Open questions
+- Should an upgrade that an earlier release left unfinished be refused whenever schema.json differs from
+  upgrading.from? Its folder has no record of the new schema, so an edit can't always be ruled out. Today
+  it's finished unless its copies show an edit, since a refusal would leave nothing to undo. README.md
+  gives the limit.
+
 ## Rules that must always hold
 1. Related parameters always come from one update, and are within their allowed ranges.
 2. Whatever happens to one file, I get the values that I stored.
@@ -87,6 +93,8 @@
   exact old schema undoes an upgrade that hasn't yet touched an old copy.
 - If one of an interrupted upgrade's new copies is lost, it's reported as blank, and repaired from the
   other two. The old file is never used in its place.
+- If a damaged upgrading.new still reads as a schema, it can't be told from an edit of schema.json, and
+  may stop every command until it's removed.
 - The names upgrading.to, upgrading.new, upgrading.from, upgrading.done, upgrading.a, upgrading.b and
   upgrading.c in the folder are the program's own. Every run lists the folder to look for them, and
   exits with 2 if it can't.

@@ -130,11 +130,14 @@ rename wasn't reached, and otherwise moves them into place. It needs neither NEW
 
     params: an upgrade was interrupted, and the new schema is in force
 
-src/switching.stet has the steps.
+That holds even if any one file but schema.json is lost. src/switching.stet has the steps.
 
 ## Limits
 - `load` can't see a cut that falls just after a line's ending, as when a pipe's writer dies there. It
   stores the lines that it got, and a stored group keeps its other values.
+- `load` takes a line whose group is misspelled for another group's, and skips it without a word.
+- FILE and NEW can't be read through a link inside FOLDER that leads out of it, and /dev/stdin can't be
+  a socket. Nor can schema.json be a link, even to a file beside it. Each gives exit code 2.
 - An upgrade needs room for a second set of copies and for three more schemas, and an atomic rename.
 - After an interrupted upgrade, boot before you restore or remove files. It survives the loss of any
   one of them but schema.json, but the upgrading.* files may have the only copies of the values in force.
@@ -142,11 +145,27 @@ src/switching.stet has the steps.
   was replaced, or upgrading.to is lost, an edit can hide which schema is in force. So can a read error
   on upgrading.from or upgrading.new. Every command then says so, prints no values, changes no file and
   exits with 2. Once the file can be read, or the edit is undone byte for byte, a boot goes on as usual.
-  Those two files have the old schema and the new one, to compare with.
+  Those two files have the old schema and the new one, to compare with. If more files were lost, and you
+  know that schema.json was never replaced, remove the upgrading.* files instead.
+- An upgrade that an earlier release left unfinished has no upgrading.new. If its upgrading.to is lost
+  and schema.json is edited too, that's only noticed if the upgrade changed the values of a group that
+  upgrading.from and schema.json describe alike. Otherwise the edit may be taken for the new schema. And
+  if all that it left is a damaged upgrading.from, the old schema is named, though the values are right.
 - An upgrade that's cut off before it prints never lists its dropped values, even if a boot finishes it.
+  Nor does one whose output is lost, which exits with 5.
+- An upgrade can erase values that a hand edit has hidden, with no `dropped` line. If you changed a
+  group's slot by hand, an upgrade back to its first slot blanks the values there. Undo the edit by hand.
 - A copy that holds other parameters never makes a group held, since its generation can't be compared.
   So if a group's parameters are edited while one file suits the edit, repair overwrites the other two.
 - A held group has at most one copy of the values in use, until it's set or its range is widened.
+- A `set` of a held group that fails or is cut off may lose the newer values, and store none.
+- Restoring two files from one backup overwrites the third, even if it's newer.
+- Copies are written in place, even if they have hard links elsewhere. So a snapshot made by `cp -al`
+  changes along with the store, and is no backup.
+- Without a note, a corrupt copy beside one that's an update behind can be reported as an interrupted
+  update. The values are right, but a failing medium could go unnoticed.
+- A waiting run doesn't go ahead of later `check`s, so it can wait for as long as they overlap.
+- A waiting run doesn't notice if its folder is moved and another takes its name. It uses the moved one.
 - One good copy is trusted, with none to agree with it. So a file from another store gives its values
   to a group that was never set, and the boot exits with 0.
 - A lost group's generations start again at 1. If that `set` is cut off after the first copy, a vote may
@@ -249,8 +268,8 @@ No index or arithmetic in the program's own code can fail.
 - Which other lines of a listing are malformed, how the refusal is worded, and that a FILE which can't be
   read gives exit code 2. Also that what `boot` prints can be loaded back.
 - That an upgrade moves its new copies into place, and that one which is interrupted leaves all the old
-  values or all the new ones. This covers how a later run tells which schema is in force, which files it
-  reads, and how it finishes or undoes the upgrade.
+  values or all the new ones. This covers how a later run tells which schema is in force, when it stops
+  because it can't, which files it reads if one was lost, and how it finishes or undoes the upgrade.
 - Which words an upgrade needs, accepts and refuses. Also that it drops no value that it could carry,
   that it calls just the right groups unchanged, and the rest of what it prints.
 
