@@ -211,6 +211,7 @@ test "wherever a switch stops, losing or spoiling one file costs at most one cop
 }
 
 test "whichever file is lost, no block of the other schema is read or kept" {
+  set_time_limit(120s)
   _ = cut_a_switch(each(0..max_switch_changes))
   in_force = schema_in_force()
   io.remove("store/{each(io.list_names("store").filter(name => name != "schema.json"))}")
