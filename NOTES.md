@@ -1,11 +1,5 @@
 # Notes
 
-## Open questions
-- Should an upgrade that an earlier release left unfinished be refused whenever schema.json differs from
-  upgrading.from? Its folder has no record of the new schema, so an edit can't always be ruled out. Today
-  it's finished unless its copies show an edit, since a refusal would leave nothing to undo. README.md
-  gives the limit.
-
 ## Rules that must always hold
 1. Related parameters always come from one update, and are within their allowed ranges.
 2. Whatever happens to one file, I get the values that I stored.
