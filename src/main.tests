@@ -1827,3 +1827,144 @@ test "any values that boot printed can be loaded back, one group at a time" (
     expect run_command("store boot") == CommandResult { stdout: saved }
   })
 }
+
+// A schema with lateral alone.
+fn lateral_only(max_kp: Int = 5, max_ki: Int = 1) -> Text {
+  kp = parameter_json("kp", "0.8", "0", "{max_kp}")
+  ki = parameter_json("ki", "0.05", "0", "{max_ki}")
+  "\{\"groups\": [{group_json("lateral", 0, [kp, ki])}]}\n"
+}
+
+fn lateral_block(generation: u64, kp: Value, ki: Value) -> Block {
+  blocks.encode(Record { layout: 0x1931_4557_3a61_5655, generation, values: [kp, ki] })
+}
+
+// Writes a file of the store that ends straight after lateral's values.
+fn put_lateral(name: Str, block: Block) { write_file("store/{name}", block[..48]) }
+
+fn tuned() -> Block { lateral_block(2, 4.313, 0.101) }
+fn retuned() -> Block { lateral_block(3, 1.752, 0.101) }
+
+const tuned_values: Str = "lateral.kp = 4.313\nlateral.ki = 0.101\n"
+const retuned_values: Str = "lateral.kp = 1.752\nlateral.ki = 0.101\n"
+
+// Starts with three good copies of `tuned_values`.
+fn with_tuned_store(scene: fn()) {
+  with_empty_store(() => {
+    write_file("store/schema.json", lateral_only())
+    for name in ["a.params", "b.params", "c.params"] { put_lateral(name, tuned()) }
+    scene()
+  })
+}
+
+test "three corrupt copies are rebuilt, unless two have the same bit flipped" with scenarios {
+  with_tuned_store(() => {
+    put_lateral("a.params", hit(tuned(), 0))
+    put_lateral("b.params", hit(tuned(), 0))
+    put_lateral("c.params", hit(tuned(), 64))
+    expect run_command("store boot") == CommandResult {
+      exit_code: 3,
+      stdout: "lateral.kp = 0.8  # default\nlateral.ki = 0.05  # default\n",
+      stderr: "lateral: using defaults (a: corrupt, b: corrupt, c: corrupt)\n",
+    }
+
+    put_lateral("b.params", hit(tuned(), 8))
+    expect run_command("store boot") == CommandResult {
+      stdout: tuned_values,
+      stderr: """
+        lateral: rebuilt by bitwise vote, using generation 2 (a: corrupt, b: corrupt, c: corrupt)
+        lateral: repaired a, then b, then c
+
+        """,
+    }
+  })
+}
+
+test "a tie goes to the first good copy" with scenarios {
+  with_tuned_store(() => {
+    write_file(path_of(0), "")
+    put_lateral("b.params", lateral_block(2, 0.376, 0.001))
+    expect run_command("store check") == CommandResult {
+      exit_code: 1,
+      stdout: "lateral.kp = 0.376\nlateral.ki = 0.001\n",
+      stderr: "lateral: copies disagree, using the first with generation 2 (a: blank, b: good, c: other values)\n",
+    }
+  })
+}
+
+test "a copy with an update's header and the old values is called torn, and is repaired"
+    with scenarios {
+  with_tuned_store(() => {
+    put_lateral("a.params", concat([retuned()[..32], tuned()[32..]]))
+    write_file("store/writing.json", `{"purpose": {"update": 3}, "id": 0, "slot": 0}`)
+    expect run_command("store boot") == CommandResult {
+      stdout: tuned_values,
+      stderr: """
+        lateral: the update to generation 3 was interrupted, and its values are dropped
+        lateral: one copy outvoted, using generation 2 (a: torn by an interrupted write, b: good, c: good)
+        lateral: repaired a
+
+        """,
+    }
+  })
+}
+
+const new_is_in_force: Str = "params: an upgrade was interrupted, and the new schema is in force\n"
+
+test "an edit that hides which schema is in force stops a boot until it's undone" with scenarios {
+  with_tuned_store(() => {
+    write_file("store/upgrading.from", lateral_only())
+    write_file("store/upgrading.new", lateral_only(max_kp: 3))
+    for name in ["upgrading.a", "upgrading.b", "upgrading.c"] { put_lateral(name, retuned()) }
+    write_file("store/schema.json", lateral_only(max_ki: 2))
+    expect_no_guess("boot")
+
+    write_file("store/schema.json", lateral_only())
+    expect run_command("store boot")
+      == CommandResult { stdout: tuned_values, stderr: old_is_in_force }
+  })
+}
+
+test "a new copy that's lost before it's moved is blank, though the old one is still there"
+    with scenarios {
+  with_tuned_store(() => {
+    write_file("store/upgrading.done", lateral_only())
+    write_file("store/upgrading.new", lateral_only(max_kp: 3))
+    for name in ["upgrading.a", "upgrading.c"] { put_lateral(name, retuned()) }
+    write_file("store/schema.json", lateral_only(max_kp: 3))
+    expect run_command("store check") == CommandResult {
+      exit_code: 1,
+      stdout: retuned_values,
+      stderr: new_is_in_force
+        + "lateral: one copy outvoted, using generation 3 (a: good, b: blank, c: good)\n",
+    }
+  })
+}
+
+test "an earlier release's upgrade that had moved one copy is finished" with scenarios {
+  with_tuned_store(() => {
+    write_file("store/upgrading.from", lateral_only())
+    for name in ["a.params", "upgrading.b", "upgrading.c"] { put_lateral(name, retuned()) }
+    write_file("store/schema.json", lateral_only(max_kp: 3))
+    expect run_command("store boot")
+      == CommandResult { stdout: retuned_values, stderr: new_is_in_force }
+  })
+}
+
+test "just after the switch, a damaged upgrading.new over twice the schema's size stops a boot"
+    with scenarios {
+  with_next_schema(() => {
+    cut_at_switch(is_after: true)
+    write_file("store/upgrading.new", "x".repeat(2 * next_schema().size + 1))
+    expect_no_guess("boot")
+
+    if each(false, true) {
+      write_file("store/upgrading.new", "x".repeat(2 * next_schema().size))
+    } else {
+      remove_file("store/upgrading.new")
+    }
+
+    expect run_command("store boot")
+      == CommandResult { stdout: upgraded_values, stderr: new_is_in_force }
+  })
+}
