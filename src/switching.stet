@@ -9,7 +9,7 @@
 //
 // There are three whole copies of the values in force at every step. A run that finds any of these
 // files removes them if step 3 wasn't reached, and otherwise does the rest. If it can't tell, it
-// stops.
+// stops. `judge` has those decisions, and earlier.stet has the ones for an earlier release's steps.
 part of disk
 
 const to_name: Str = "upgrading.to"
@@ -145,14 +145,17 @@ fn with_slots(take contents: List<u8>, slots: Slots) -> List<u8> {
 // The folder doesn't show which schema is in force. The lines say so, and what to do.
 pub data Undecided { report: List<Text> }
 
-// Looks for what an interrupted upgrade left. `current` is what schema.json has.
+// Works out what's to become of an interrupted upgrade, if there is one. `current` is what
+// schema.json has.
 fn Store.find_upgrade(edit self, current: [u8]) {
-  names = @folder.list_names()
-  staged = [names.has(staged_name(0)), names.has(staged_name(1)), names.has(staged_name(2))]
-  has_a_schema = [to_name, new_name, from_name, done_name].any(name => names.has(name))
-  if not (has_a_schema or staged.has(true)) { return }
+  traces = @find_traces(current) else return
+  judged = if traces.may_be_earlier() {
+    @judge_earlier(traces)
+  } else {
+    judge(traces.progress, traces.from, traces.new, traces.staged)
+  }
 
-  in_force = @find_in_force(current, names, staged) else fail Undecided {
+  in_force = judged else fail Undecided {
     report: @take_unreported() + [
       "params: an upgrade was interrupted, and the folder doesn't show which schema is in force",
       "params: undo any edit of schema.json, make the upgrading.* files readable, and then boot again",
@@ -161,59 +164,70 @@ fn Store.find_upgrade(edit self, current: [u8]) {
 
   @unfinished_upgrade = in_force
   @unreported.push("params: an upgrade was interrupted, and {in_force.clause}")
-  if in_force is :new_schema { @lost_copies = @find_lost_copies(names, staged) }
+  if in_force is :new_schema {
+    @lost_copies = traces.lost_copies()
+    if @find_earlier_stale_copy(traces) is some(id) { @lost_copies.push_unique(id) }
+  }
 }
 
-// Returns none if the folder doesn't show it.
-fn Store.find_in_force(edit self, current: [u8], names: [Text], staged: [Bool; 3]) -> InForce? {
-  is_done = names.has(done_name)
+// What an interrupted upgrade left in the folder.
+data Traces {
+  progress: Progress,
+  from: Likeness,     // of upgrading.from, or of upgrading.done once step 4 has renamed it
+  new: Likeness,      // of upgrading.new
+  has_from: Bool,     // whether the folder lists upgrading.from
+  has_new: Bool,      // and upgrading.new
+  staged: [Bool; 3],  // and each of upgrading.a, upgrading.b and upgrading.c
+}
+
+// How far the names in the folder show that an upgrade got.
+type Progress =
+  | before_switch  // Steps 1 and 2: upgrading.to is there.
+  | after_switch   // Step 4: upgrading.done is there, and no old copy has been removed.
+  | moving_copies  // Steps 4 and 5: upgrading.done is there, and some old copy is gone.
+  | unclear        // Neither file is there: it's between steps 3 and 4, or that file was lost.
+
+// How a schema that an upgrade wrote compares with schema.json.
+type Likeness =
+  | missing
+  | unreadable
+  | damaged    // It's no schema at all.
+  | too_large  // It wasn't read, so it may be damaged or different.
+  | different(List<Group>)
+  | same
+
+// Returns none if the folder has none of an upgrade's files.
+fn Store.find_traces(edit self, current: [u8]) -> Traces? {
+  names = @folder.list_names()
+  staged = [names.has(staged_name(0)), names.has(staged_name(1)), names.has(staged_name(2))]
+  has_a_schema = [to_name, new_name, from_name, done_name].any(name => names.has(name))
+  if not (has_a_schema or staged.has(true)) { return none }
+
   new = @compare(new_name, current)
-  from = @compare(if is_done { done_name } else { from_name }, current)
-  if names.has(to_name) { return :old_schema }
-  if is_done {
-    // Putting the old schema back undoes the upgrade for as long as the old copies are all there.
-    has_old_copies = names.has(new_name) and names.has(file_name(0))
-    return if from is :same and has_old_copies { :old_schema } else { :new_schema }
+  from = @compare(if names.has(done_name) { done_name } else { from_name }, current)
+  Traces {
+    progress: progress_shown_by(names),
+    from,
+    new,
+    has_from: names.has(from_name),
+    has_new: names.has(new_name),
+    staged,
   }
-
-  if new is :missing and staged[0] and from is :different(old_groups) {
-    if @were_staged_for_another(old_groups) { return none }
-  }
-
-  judge(from, new, staged)
 }
 
-// upgrading.to is gone, either by step 3 or because it was lost, and only schema.json can show
-// which. Differing from the old schema isn't enough, since an edit does that too.
-table judge(from: Likeness, new: Likeness, staged: [Bool; 3]) -> InForce? {
-  _     | :missing | _                     => judge_without_new(from, staged)
-  _     | :damaged | [true, true, true]    => judge_without_new(from, staged)
-  :same | _        | _                     => :old_schema
-  _     | _        | [false, false, false] => :old_schema
-  _     | :same    | [true, true, _] or [true, _, true] or [_, true, true] => :new_schema
-  _     | _        | _                     => none
-}
+fn progress_shown_by(names: [Text]) -> Progress {
+  if names.has(to_name) { return :before_switch }
+  if not names.has(done_name) { return :unclear }
 
-// If upgrading.new is the file that was lost, upgrading.to wasn't. Earlier releases wrote no
-// upgrading.new, and kept upgrading.from until they had moved the copies. A moved copy shows as a
-// gap at the start: the copies are staged and moved from a to c, and only removed from c to a.
-table judge_without_new(from: Likeness, staged: [Bool; 3]) -> InForce? {
-  _           | [false, _, true]      => :new_schema
-  :same       | _                     => :old_schema
-  :unreadable | _                     => none
-  :damaged    | [false, false, false] => :old_schema  // It was cut off as it was written.
-  _           | [true, false, false]  => none
-  _           | _                     => :new_schema
+  // Step 4 removes a.params first, and a new one only comes once upgrading.new is gone.
+  if names.has(file_name(0)) and names.has(new_name) { :after_switch } else { :moving_copies }
 }
-
-// How a schema that an upgrade wrote compares with schema.json. A damaged one is no schema at all.
-type Likeness = missing | unreadable | damaged | different(List<Group>) | same
 
 fn Store.compare(edit self, name: Str, current: [u8]) -> Likeness {
   // A damaged file may have any size, and one this much larger isn't schema.json before an edit.
   contents = @folder.read(name, max_bytes: 2 * current.size) catch e {
     if e.reason is :missing { return :missing }
-    if e.reason is :too_large { return :different([]) }
+    if e.reason is :too_large { return :too_large }
     @record_problem(e.unquoted())
     return :unreadable
   }
@@ -223,14 +237,43 @@ fn Store.compare(edit self, name: Str, current: [u8]) -> Likeness {
   :different(groups)
 }
 
-// No copy is moved while upgrading.new is there, or before an earlier one. But if all three new
-// copies are gone, the old ones are all that's left, and are kept.
-fn Store.find_lost_copies(self, names: [Text], staged: [Bool; 3]) -> List<CopyId> {
-  has_moved_none = names.has(new_name) and staged.has(true)
-  var lost = copy_ids.filter(id => not staged[id] and (has_moved_none or staged[..id].has(true)))
-  may_be_earlier = names.has(from_name) and not names.has(new_name)
-  if may_be_earlier and @find_stale_copy(staged) is some(id) { lost.push_unique(id) }
-  lost
+// Returns the schema that's in force, or none if the folder doesn't show it.
+table judge(progress: Progress, from: Likeness, new: Likeness, staged: [Bool; 3]) -> InForce? {
+  // Step 3 would have taken upgrading.to away.
+  :before_switch                  | _           | _        | _                     => :old_schema
+
+  // Step 4 has begun. Putting the old schema back undoes the upgrade for as long as the old copies
+  // are all there.
+  :after_switch                   | :same       | _        | _                     => :old_schema
+  :after_switch or :moving_copies | _           | _        | _                     => :new_schema
+
+  // Only step 5 has neither schema, so upgrading.done was lost. But it moves upgrading.a first. So
+  // that copy by itself means that more files were lost, whether in step 2 or after step 3.
+  :unclear                        | :missing    | :missing | [true, false, false]  => none
+  :unclear                        | :missing    | :missing | _                     => :new_schema
+
+  // upgrading.to was lost before step 3, if schema.json is as it was or step 2 hadn't begun.
+  :unclear                        | :same       | _        | _                     => :old_schema
+  :unclear                        | _           | _        | [false, false, false] => :old_schema
+
+  // Step 3 was reached, if schema.json is the new schema and at most one new copy is lost.
+  :unclear                        | _           | :same    | [true, true, _] or [true, _, true] or [_, true, true] => :new_schema
+
+  // If upgrading.new is the one file that was spoiled, it was step 3 that took upgrading.to. That's
+  // only trusted once schema.json has been compared with the old schema.
+  :unclear                        | :unreadable | :damaged | _                     => none
+  :unclear                        | _           | :damaged | [true, true, true]    => :new_schema
+
+  // Differing from the old schema is no sign of step 3, since an edit does that too.
+  :unclear                        | _           | _        | _                     => none
+}
+
+// Returns the new copies that are gone, though step 5 can't have moved them. It moves none while
+// upgrading.new is there, and none before an earlier one. But if all three are gone, the old ones
+// are all that's left, and are kept.
+fn Traces.lost_copies(self) -> List<CopyId> {
+  has_moved_none = @has_new and @staged.has(true)
+  copy_ids.filter(id => not @staged[id] and (has_moved_none or @staged[..id].has(true)))
 }
 
 // Returns the name of the file that has this copy of the values in force, or would if it weren't
@@ -257,24 +300,32 @@ fn Store.conclude_upgrade(edit self, in_force: InForce) {
   }
 }
 
-// The new copies go first, since they'd be taken to be in force if they were left by themselves.
+// Undoes steps 1 and 2. The new copies go first, since they'd be taken to be in force if they were
+// left by themselves.
 fn Store.undo_upgrade(self) {
   for id in reverse 0..3 { @folder.remove(staged_name(id)) }
   for name in [done_name, from_name, new_name, to_name] { @folder.remove(name) }
 }
 
-// A run that was killed may have left a rename unsynced. So this syncs first, and upgrading.done
-// stays until the end, to make sure that a later run gets here. The sign that an earlier release's
-// copy may be stale is upgrading.from, so that copy goes first.
+// Does what's left of steps 4 and 5.
 fn Store.finish_upgrade(self) {
+  // A run that was killed may have left a rename unsynced. So this syncs first, and upgrading.done
+  // stays until the end, to make sure that a later run gets here.
   @folder.sync()
+
+  // Once the traces change, they may no longer show that a new copy was lost. So the old file that
+  // could pass for it goes before they do.
   for id in @lost_copies { @folder.remove(file_name(id)) }
+
+  // Step 4.
   if @folder.exists(from_name) { @folder.rename(from_name, done_name) }
   for id in 0..3 {
     if @folder.exists(staged_name(id)) { @folder.remove(file_name(id)) }
   }
 
   @folder.remove(new_name)
+
+  // Step 5.
   for id in 0..3 {
     if @folder.exists(staged_name(id)) { @folder.rename(staged_name(id), file_name(id)) }
   }
