@@ -1,5 +1,5 @@
 import system { FakeDisk }
-import ./samples { stored }
+import ./samples { kill_after, max_command_changes, stored }
 
 fn path_of(id: CopyId) -> Text { "store/{file_name(id)}" }
 
@@ -121,17 +121,13 @@ fn expected_file(in_force: InForce, id: CopyId) -> List<u8> {
   }
 }
 
-// More than the changes that a switch makes to the disk.
-const max_switch_changes = 70
-
 fn switch() -> InForce? {
   var store = open_to_edit("store")
   store.switch_schema(new_schema, new_slots())
 }
 
-// Fails one change of a switch and every change after it, which leaves what a kill would.
 fn cut_a_switch(passing: Int) -> InForce? {
-  Fs.failing_changes = [passing] + List.filled(max_switch_changes, 0)
+  Fs.failing_changes = kill_after(passing)
   said = switch()
   Fs.failing_changes = []
   said
@@ -176,9 +172,9 @@ test "a switch replaces the schema and the given slots, and leaves no other file
 }
 
 test "wherever a switch stops, all three copies go with the schema, and it tells no lie" {
-  passing = each(0..=max_switch_changes)
+  passing = each(0..=max_command_changes)
   said = cut_a_switch(passing)
-  if passing == max_switch_changes { expect io.list_names("store").size == 4 }
+  if passing == max_command_changes { expect io.list_names("store").size == 4 }
   if each(false, true) { Disk.restart(each(0..3)) }
 
   in_force = schema_in_force()
@@ -189,7 +185,7 @@ test "wherever a switch stops, all three copies go with the schema, and it tells
 }
 
 test "wherever a switch stops, losing or spoiling one file costs at most one copy" {
-  _ = cut_a_switch(each(0..max_switch_changes))
+  _ = cut_a_switch(each(0..max_command_changes))
   in_force = schema_in_force()
   name = each(
     to_name,
@@ -212,15 +208,15 @@ test "wherever a switch stops, losing or spoiling one file costs at most one cop
 
 test "whichever file is lost, no block of the other schema is read or kept" {
   set_time_limit(120s)
-  _ = cut_a_switch(each(0..max_switch_changes))
+  _ = cut_a_switch(each(0..max_command_changes))
   in_force = schema_in_force()
   io.remove("store/{each(io.list_names("store").filter(name => name != "schema.json"))}")
   expect has_no_foreign_block(in_force)
 
   // The runs that finish or undo it are cut off too, each one a change later than the last.
   loses_power = each(false, true)
-  for passing in 0..max_switch_changes {
-    Fs.failing_changes = [passing] + List.filled(max_switch_changes, 0)
+  for passing in 0..max_command_changes {
+    Fs.failing_changes = kill_after(passing)
     is_concluded = open_to_edit("store").unfinished_upgrade is none
     Fs.failing_changes = []
     if loses_power { Disk.restart(passing % 3) }
@@ -232,7 +228,7 @@ test "whichever file is lost, no block of the other schema is read or kept" {
 }
 
 test "an edit of the schema after a cut is kept, and doesn't change which copies are used" {
-  _ = cut_a_switch(each(0..max_switch_changes))
+  _ = cut_a_switch(each(0..max_command_changes))
   in_force = schema_in_force()
   var edited = `{ "groups": [] }`
   io.save("store/schema.json", edited)
@@ -249,7 +245,7 @@ test "an edit of the schema after a cut is kept, and doesn't change which copies
 }
 
 test "putting the old schema back after a cut never leaves some copies old and some new" {
-  _ = cut_a_switch(each(0..max_switch_changes))
+  _ = cut_a_switch(each(0..max_command_changes))
   is_untouched = files()[0] == original(0)
   io.save("store/schema.json", old_schema)
   _ = open_to_edit("store")
@@ -257,7 +253,7 @@ test "putting the old schema back after a cut never leaves some copies old and s
 }
 
 test "nothing is written while a switch can't be finished or undone" {
-  _ = cut_a_switch(each(0..max_switch_changes))
+  _ = cut_a_switch(each(0..max_command_changes))
   if io.list_names("store").size == 4 { return }
   Fs.failing_changes = [each(0..3)]
   var store = open_to_edit("store")
@@ -269,7 +265,7 @@ test "nothing is written while a switch can't be finished or undone" {
 }
 
 test "a write that follows a cut isn't undone by what the switch left" {
-  _ = cut_a_switch(each(0..max_switch_changes))
+  _ = cut_a_switch(each(0..max_command_changes))
   {
     var store = open_to_edit("store")
     expect store.put(each(Way.all), 2)

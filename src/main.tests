@@ -5,7 +5,7 @@ import server/scenarios {
   remove_file, run_command, write_file,
 }
 import ./blocks { Block, Record, block_size }
-import ./samples { flipped }
+import ./samples { hit, kill_after, max_command_changes }
 import ./schema { Value }
 import ./voting { CopyId }
 
@@ -24,9 +24,6 @@ fn radar(generation: u64, bias: Value) -> Block {
   group = (schema.parse(schema_json) catch _ { panic("the schema is valid") })[1]
   blocks.encode(Record { layout: blocks.layout_of(group), generation, values: [bias] })
 }
-
-// Flips a bit of a block's first value.
-fn hit(take block: Block, bit: Int) -> Block { flipped(block, 256 + bit) }
 
 fn path_of(id: CopyId) -> Text { "store/{voting.letter(id)}.params" }
 
@@ -327,9 +324,7 @@ test "set exits with 4 if any file failed, and says whether it stored the values
     var has_stored_despite_failure = false, has_failed = false
     for passing in 0..max_changes {
       for id in 0..3 { put(id, gains(5, 50), radar(1, 0.5)) }
-      main_host().edit_disk(fake => fake.failing_changes = [passing])
-      result = run_command("store set gains kp=60 ki=-60")
-      main_host().edit_disk(fake => fake.failing_changes = [])
+      result = run_failing("store set gains kp=60 ki=-60", [passing])
 
       expect result.exit_code == if result.stderr == "" { 0 } else { 4 }
       if result.stderr.contains("params: the update failed") {
@@ -452,9 +447,7 @@ fn notes_left_by(command: Str) -> List<List<u8>> {
   var notes = List<List<u8>>()
   for passing in 0..max_changes {
     for id in 0..3 { put(id, gains(5, 50), radar(1, 0.5)) }
-    main_host().edit_disk(fake => fake.failing_changes = [passing])
-    _ = run_command(command)
-    main_host().edit_disk(fake => fake.failing_changes = [])
+    _ = run_failing(command, [passing])
     note = read_file_bytes("store/writing.json") else continue
     notes.push_unique(note)
     remove_file("store/writing.json")
@@ -1163,21 +1156,22 @@ test "whatever fails during an upgrade, the schema and the values are all old or
   })
 }
 
-// More than the changes that an upgrade makes to the disk.
-const max_upgrade_changes = 70
-
-fn fail_upgrade(failing_changes: List<Int>) -> CommandResult {
+// Runs a command while the disk fails some of its changes. Each entry lets that many through, and
+// then fails one.
+fn run_failing(command: Str, failing_changes: List<Int>) -> CommandResult {
   main_host().edit_disk(fake => fake.failing_changes = failing_changes)
-  result = run_command(upgrade_command)
+  result = run_command(command)
   main_host().edit_disk(fake => fake.failing_changes = [])
   result
 }
 
+fn cut_upgrade(passing: Int) -> CommandResult { run_failing(upgrade_command, kill_after(passing)) }
+
 test "an upgrade whose write fails exits with 4, and says which schema is in force" with scenarios {
   with_next_schema(() => {
-    passing = each(0..=max_upgrade_changes)
-    result = fail_upgrade([passing])
-    if passing == max_upgrade_changes or result.stderr == "" {
+    passing = each(0..=max_command_changes)
+    result = run_failing(upgrade_command, [passing])
+    if passing == max_command_changes or result.stderr == "" {
       expect result == CommandResult { stdout: upgrade_output }
     } else {
       said = result.stderr.lines().last() else panic("it isn't empty")
@@ -1192,7 +1186,7 @@ test "an upgrade whose write fails exits with 4, and says which schema is in for
 
 test "check leaves an interrupted upgrade as it is, and boot clears it" with scenarios {
   with_next_schema(() => {
-    _ = fail_upgrade([each(0..max_upgrade_changes), 0, 0])
+    _ = cut_upgrade(each(0..max_command_changes))
     before = files()
     checked = run_command("store check")
     expect files() == before and run_command("store check") == checked
@@ -1227,7 +1221,7 @@ test "whatever fails as an upgrade repairs, no value is lost" with scenarios {
 
 test "a set after an interrupted upgrade goes by the schema that's in force" with scenarios {
   with_next_schema(() => {
-    _ = fail_upgrade([each(0..max_upgrade_changes), 0, 0])
+    _ = cut_upgrade(each(0..max_command_changes))
     is_new = is_upgraded()
     result = run_command("store set gains ki=7")
     expect result.exit_code == 0
@@ -1241,7 +1235,7 @@ test "a set after an interrupted upgrade goes by the schema that's in force" wit
 
 test "an upgrade is refused while an earlier one can't be finished or undone" with scenarios {
   with_next_schema(() => {
-    _ = fail_upgrade([each(0..max_upgrade_changes), 0, 0])
+    _ = cut_upgrade(each(0..max_command_changes))
     if run_command("store check").exit_code == 0 { return }
     main_host().edit_disk(fake => fake.failing_changes = [0])
     expect_refusal(upgrade_command, 4, "so this run's old schema is in force")
@@ -1250,7 +1244,7 @@ test "an upgrade is refused while an earlier one can't be finished or undone" wi
 
 test "a boot that can't finish or undo an upgrade still prints the values in force" with scenarios {
   with_next_schema(() => {
-    _ = fail_upgrade([each(0..max_upgrade_changes), 0, 0])
+    _ = cut_upgrade(each(0..max_command_changes))
     if run_command("store check").exit_code == 0 { return }
     main_host().edit_disk(fake => fake.failing_changes = [each(0..3)])
     booted = run_command("store boot")
@@ -1276,11 +1270,6 @@ test "the old schema is named if upgrading.from is still empty and upgrading.to 
     expect run_command("store boot")
       == CommandResult { stdout: stored_values, stderr: old_is_in_force }
   })
-}
-
-// Fails one change of an upgrade and every change after it, which leaves what a kill would.
-fn cut_upgrade(passing: Int) -> CommandResult {
-  fail_upgrade([passing] + List.filled(max_upgrade_changes, 0))
 }
 
 fn store_files() -> Map<Text, List<u8>> {
@@ -1313,7 +1302,7 @@ test "wherever an upgrade is cut and whichever file is lost, the right schema is
     with scenarios {
   set_time_limit(120s)
   with_next_schema(() => {
-    _ = cut_upgrade(each(0..max_upgrade_changes))
+    _ = cut_upgrade(each(0..max_command_changes))
     is_new = is_upgraded()
     remove_file(each_file())
     expect_told(is_new, "check")
@@ -1325,7 +1314,7 @@ test "wherever an upgrade is cut and whichever file is lost, the right schema is
 // Cuts an upgrade off just before it replaces schema.json, or just after.
 fn cut_at_switch(is_after: Bool) {
   had = scenarios.read_file("store/schema.json")
-  for passing in 0..max_upgrade_changes {
+  for passing in 0..max_command_changes {
     is_at_switch = cut_upgrade(passing).stderr.contains("it isn't known which schema is in force")
     if is_at_switch and (scenarios.read_file("store/schema.json") != had) == is_after { return }
     expect run_command("store boot").exit_code == 0
@@ -1386,7 +1375,7 @@ test "whatever obscures a cut upgrade, a boot is right or changes nothing, and t
     with scenarios {
   set_time_limit(120s)
   with_next_schema(() => {
-    _ = cut_upgrade(each(0..max_upgrade_changes))
+    _ = cut_upgrade(each(0..max_command_changes))
     is_new = is_upgraded()
     if each(false, true) { remove_file(each_file()) }
     obscurity: Obscurity = if each(false, true) {

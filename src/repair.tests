@@ -1,5 +1,5 @@
 import ./blocks { Block }
-import ./samples { FakeMedium, flipped, gains, stored }
+import ./samples { FakeMedium, gains, hit, stored }
 import ./voting { Readings }
 
 fn chosen_from(readings: Readings) -> Record? {
@@ -12,8 +12,6 @@ fn after_repair(readings: Readings, failing: List<CopyId> = []) -> FakeMedium {
   with Medium = edit fake { _ = repair(voting.decide(gains(), readings)) }
   fake
 }
-
-fn hit(take block: Block, bit: Int) -> Block { flipped(block, 256 + bit) }
 
 test "the weakest copy is repaired first" {
   newest = stored(6, 60)

@@ -1,4 +1,4 @@
-// Groups, blocks and a fake medium that the tests share.
+// Groups, blocks, failures and a fake medium that the tests share.
 import ./blocks { Block, Record }
 import ./medium { Medium, Write }
 import ./schema { Group, Name, Parameter, Slot, Value }
@@ -32,6 +32,16 @@ pub fn flipped(take block: Block, bit: Int) -> Block {
   block[bit / 8] ^= u8(1 << (bit % 8))
   block
 }
+
+// Flips a bit of a block's values, which start at bit 256.
+pub fn hit(take block: Block, bit: Int) -> Block { flipped(block, 256 + bit) }
+
+// More than the changes that any command makes to the disk in these tests.
+pub const max_command_changes = 70
+
+// For a fake disk's `failing_changes`. It lets this many changes through and fails all the rest,
+// which leaves what a kill would.
+pub fn kill_after(passing: Int) -> List<Int> { [passing] + List.filled(max_command_changes, 0) }
 
 // One group's three blocks. Writes to the `failing` copies fail, and one that's in place leaves
 // garbage. `history` has the blocks as a power cut in the middle of each write would leave them.

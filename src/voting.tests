@@ -1,9 +1,6 @@
-import ./samples { flipped, gains, record, stored }
+import ./samples { gains, hit, record, stored }
 
 fn choice_of(a: Block?, b: Block?, c: Block?) -> Choice { decide(gains(), [a, b, c]).choice }
-
-// Bit 256 is the lowest bit of the first value.
-fn hit(take block: Block, bit: Int) -> Block { flipped(block, 256 + bit) }
 
 test "each way that a copy can be bad" {
   other_group = blocks.encode(Record { ..record(5, 50), layout: 1 })
