@@ -5,23 +5,18 @@ import server/scenarios {
   remove_file, run_command, write_file,
 }
 import ./blocks { Block, Record, block_size }
+import ./sample_schemas {
+  GainsSchema, LateralSchema, group_json, narrowed_schema, next_schema, parameter_json, schema_json,
+  usual_schema,
+}
 import ./samples { hit, kill_after, max_command_changes }
 import ./schema { Value }
 import ./voting { CopyId }
 
-const schema_json: Str = `
-  {"groups": [
-    {"name": "gains", "slot": 0, "parameters": [
-      {"name": "kp", "default": 1, "min": 0, "max": 100},
-      {"name": "ki", "default": 2, "min": -100, "max": 100}]},
-    {"name": "radar", "slot": 1, "parameters": [
-      {"name": "bias", "default": 0, "min": -10, "max": 10}]}]}
-  `
-
 fn gains(generation: u64, kp: Value) -> Block { samples.stored(generation, kp) }
 
 fn radar(generation: u64, bias: Value) -> Block {
-  group = (schema.parse(schema_json) catch _ { panic("the schema is valid") })[1]
+  group = samples.group_of("radar", 1, "bias")
   blocks.encode(Record { layout: blocks.layout_of(group), generation, values: [bias] })
 }
 
@@ -31,12 +26,15 @@ fn put(id: CopyId, gains_block: Block, radar_block: Block) {
   write_file(path_of(id), gains_block + radar_block)
 }
 
+fn put_schema(contents: Str) { write_file("store/schema.json", contents) }
+
 fn files() -> [List<u8>?; 3] {
   [read_file_bytes(path_of(0)), read_file_bytes(path_of(1)), read_file_bytes(path_of(2))]
 }
 
 fn with_empty_store(scene: fn()) {
-  scenarios.run(main, autostart: false, files: [("store/schema.json", schema_json.bytes)], scene)
+  contents = usual_schema.json()
+  scenarios.run(main, autostart: false, files: [("store/schema.json", contents.bytes)], scene)
 }
 
 // Starts with three good copies of `stored_values`.
@@ -122,7 +120,7 @@ test "a note that can't be read is reported first, even if there's no more to sa
     put(1, blocks.blank(), radar(1, 0.5))
     expect run_command("store check").stderr
       == "{line}gains: one copy outvoted, using generation 5 (a: good, b: blank, c: good)\n"
-    write_file("store/schema.json", `{"groups": []}`)
+    put_schema(schema_json([]))
     expect run_command("store check") == CommandResult { exit_code: 4, stderr: line }
   })
 }
@@ -131,13 +129,13 @@ test "a missing folder or a bad schema stops the program" with scenarios {
   with_empty_store(() => {
     expect run_command("elsewhere check")
       == CommandResult { exit_code: 2, stderr: "params: \"elsewhere\": no such file or folder\n" }
-    write_file("store/schema.json", schema_json.replace(`"default": 1`, `"default": 101`))
+    put_schema(GainsSchema { max_kp: 0 }.json())
     expect run_command("store check") == CommandResult {
       exit_code: 2,
       stderr: "params: schema.json: \"groups[0].parameters[0]\": the default must be from min to max\n",
     }
 
-    write_file("store/schema.json", schema_json.replace("radar", "gains"))
+    put_schema(GainsSchema { radar_name: "gains" }.json())
     expect run_command("store check")
       == CommandResult { exit_code: 2, stderr: "params: schema.json: two groups are named gains\n" }
   })
@@ -426,14 +424,14 @@ test "an update isn't called kept while an unreadable copy could undo it" with s
 test "an update isn't called kept because older values have its generation" with scenarios {
   with_store(() => {
     // Renaming a parameter starts the generations again, so this update is also the first.
-    write_file("store/schema.json", schema_json.replace("bias", "offset"))
+    put_schema(GainsSchema { bias_name: "offset" }.json())
     for passing in 0..max_changes {
       main_host().edit_disk(fake => fake.failing_changes = [passing])
       _ = run_command("store set radar offset=2")
       if read_file_bytes("store/writing.json") is not none { break }
     }
 
-    write_file("store/schema.json", schema_json)
+    put_schema(usual_schema.json())
     booted = run_command("store boot")
     expect booted.stdout == stored_values
     expect booted.stderr.starts_with(
@@ -595,26 +593,18 @@ test "whatever happens to one file between boots, the values are those last set"
 test "editing the schema never puts a value under the wrong name, or erases it" with scenarios {
   with_store(() => {
     before = files()
-    swapped_slots = schema_json
-      .replace(`"slot": 0`, "#")
-      .replace(`"slot": 1`, `"slot": 0`)
-      .replace("#", `"slot": 1`)
-    edits: List<Text> = [
-      swapped_slots,
-      schema_json.replace("ki", "kd"),
-      schema_json.replace(`"max": 100`, `"max": 49`),
+    edits = [
+      usual_schema.with_slots_swapped(),
+      GainsSchema { ki_name: "kd" },
+      GainsSchema { max_kp: 49 },
     ]
     for edited in edits {
-      write_file("store/schema.json", edited)
+      put_schema(edited.json())
       booted = run_command("store boot")
       expect booted.exit_code == 3 and booted.stdout.starts_with("gains.kp = 1  # default\n")
       expect files() == before
     }
   })
-}
-
-fn limit_kp(max: Int) {
-  write_file("store/schema.json", schema_json.replace(`: 0, "max": 100`, `: 0, "max": ` + "{max}"))
 }
 
 test "a range that's narrowed by mistake doesn't cost the latest values" with scenarios {
@@ -623,9 +613,9 @@ test "a range that's narrowed by mistake doesn't cost the latest values" with sc
     expect run_command("store set gains kp=60 ki=-60").exit_code == 0
     write_file(path_of(2), backup)
 
-    limit_kp(55)
+    put_schema(GainsSchema { max_kp: 55 }.json())
     expect run_command("store boot").stdout == stored_values
-    limit_kp(100)
+    put_schema(usual_schema.json())
     expect run_command("store boot").stdout == updated_values
   })
 }
@@ -697,7 +687,7 @@ test "defaults and failed files come before a held group in boot's exit code" wi
     expect unreadable.exit_code == 4 and unreadable.stderr.contains(hold_line)
 
     main_host().edit_disk(fake => fake.denied = [])
-    write_file("store/schema.json", schema_json.replace("bias", "offset"))
+    put_schema(GainsSchema { bias_name: "offset" }.json())
     expect run_command("store boot").exit_code == 3
   })
 }
@@ -764,34 +754,21 @@ test "whatever fails in setting a held group, the values are the old ones or the
   })
 }
 
-// The owner's cases for held groups, which have a schema of their own.
-fn limit_lateral(max_kp: Int) {
-  lateral_json = `
-    {"groups": [
-      {"name": "lateral", "slot": 0, "parameters": [
-        {"name": "kp", "default": 0.8, "min": 0, "max": MAX_KP},
-        {"name": "ki", "default": 0.05, "min": 0, "max": 1}]},
-      {"name": "radar", "slot": 1, "parameters": [
-        {"name": "scale", "default": 1, "min": 0.9, "max": 1.1}]}]}
-    `
-  write_file("store/schema.json", lateral_json.replace("MAX_KP", "{max_kp}"))
-}
-
 // A file that ends straight after this generation's values. Only the second has kp above 3.
 fn lateral(generation: u64) -> List<u8> {
-  values: List<Value> = match generation {
-    1 => [1.48, 0.024]
-    2 => [4.8, 0.056]
-    else => [1.5, 0.504]
+  block = match generation {
+    1 => lateral_block(1, 1.48, 0.024)
+    2 => lateral_block(2, 4.8, 0.056)
+    else => lateral_block(generation, 1.5, 0.504)
   }
 
-  copy blocks.encode(Record { layout: 0x1931_4557_3a61_5655, generation, values })[..48]
+  copy block[..48]
 }
 
 // Starts with these files and a limit of 3 on kp, and then sets radar, which repairs as boot does.
 fn with_lateral(a: [u8], b: [u8], c: [u8], scene: fn(CommandResult)) {
   with_empty_store(() => {
-    limit_lateral(3)
+    put_schema(LateralSchema { max_kp: 3, has_radar: true }.json())
     write_file(path_of(0), a)
     write_file(path_of(1), b)
     write_file(path_of(2), c)
@@ -815,7 +792,7 @@ test "held values outlast a set, a boot and a refusal, and return with their ran
     refused = run_command("store set lateral kp=2.5")
     expect refused.exit_code == 1 and refused.stdout == "" and refused.stderr.contains("updated")
 
-    limit_lateral(5)
+    put_schema(LateralSchema { max_kp: 5, has_radar: true }.json())
     widened = run_command("store boot")
     expect widened.exit_code == 0 and widened.stdout == printed("4.8", "0.056")
     expect widened.stderr.contains("outvoted")
@@ -853,15 +830,7 @@ test "values that can't be printed have their own exit code" with scenarios {
   })
 }
 
-// The owner's cases for upgrades, which have schemas of their own.
-fn parameter_json(name: Str, default: Str, min: Str, max: Str) -> Text {
-  "\{\"name\": \"{name}\", \"default\": {default}, \"min\": {min}, \"max\": {max}}"
-}
-
-fn group_json(name: Str, slot: Int, parameters: [Text]) -> Text {
-  "\{\"name\": \"{name}\", \"slot\": {slot}, \"parameters\": [{parameters.join(", ")}]}"
-}
-
+// Four schemas in a row, which between them need every kind of word.
 type Version = v1 | v2 | v3 | v4
 
 fn Version.json(self) -> Text {
@@ -888,12 +857,12 @@ fn Version.json(self) -> Text {
     :v4 => [group_json("landing", 0, [cutoff]), group_json("lateral", 1, [kp, ki])]
   }
 
-  "\{\"groups\": [{groups.join(", ")}]}\n"
+  schema_json(groups)
 }
 
 // Starts under v1, with lateral at generation 2, radar at generation 1, and b's lateral damaged.
 fn with_versions(scene: fn()) {
-  radar_group = (schema.parse(Version.v1.json()) catch _ { panic("the schema is valid") })[1]
+  radar_group = samples.group_of("radar", 1, "scale zero_m gate_m")
   record = Record {
     layout: blocks.layout_of(radar_group),
     generation: 1,
@@ -901,7 +870,7 @@ fn with_versions(scene: fn()) {
   }
 
   with_empty_store(() => {
-    write_file("store/schema.json", Version.v1.json())
+    put_schema(Version.v1.json())
     for version in Version.all { write_file("{version}.json", version.json()) }
     for id in 0..3 {
       var contents = if id == 1 { copy "damaged".bytes } else { lateral(2) }
@@ -986,7 +955,7 @@ test "values are carried through three upgrades, and two that lack a word are re
 
 test "an upgrade is refused while a group is held" with scenarios {
   with_versions(() => {
-    limit_lateral(3)
+    put_schema(LateralSchema { max_kp: 3, has_radar: true }.json())
     for id in 0..3 {
       write_file(path_of(id), lateral(if id == 2 { 1 } else { 2 }))
     }
@@ -1000,20 +969,11 @@ test "an upgrade is refused while a group is held" with scenarios {
   })
 }
 
-// The groups swap slots, and kp's stored value no longer fits.
-fn next_schema() -> Text {
-  schema_json
-    .replace(`"slot": 0`, "#")
-    .replace(`"slot": 1`, `"slot": 0`)
-    .replace("#", `"slot": 1`)
-    .replace(`: 0, "max": 100`, `: 0, "max": 40`)
-}
-
 const upgrade_command: Str = "store upgrade next.json gains.kp=40"
 
 fn with_next_schema(scene: fn()) {
   with_store(() => {
-    write_file("next.json", next_schema())
+    write_file("next.json", next_schema.json())
     scene()
   })
 }
@@ -1039,9 +999,9 @@ test "a schema that can't be used, or a bad word, refuses an upgrade" with scena
       1,
       "the range of gains.kp is from 0 to 40",
     )
-    write_file("next.json", next_schema().replace("radar", "gains"))
+    write_file("next.json", GainsSchema { ..next_schema, radar_name: "gains" }.json())
     expect_refusal(upgrade_command, 2, "params: next.json: two groups are named gains")
-    write_file("next.json", next_schema().replace(`"default": 1`, `"default": 41`))
+    write_file("next.json", GainsSchema { ..next_schema, max_kp: 0 }.json())
     expect_refusal(upgrade_command, 2, "the default must be from min to max")
   })
 }
@@ -1072,18 +1032,16 @@ test "an upgrade is refused with 4 if a copy can't be read or repaired" with sce
   })
 }
 
-fn gains_only() -> Text { schema_json.cut_text("]},").0 + "]}]}" }
-
 test "an upgrade blanks a new group's slot and a freed one, and leaves the others" with scenarios {
   with_store(() => {
     // Only gains is in the schema, though radar's old values are still in three slots.
-    write_file("store/schema.json", gains_only())
+    put_schema(GainsSchema { has_radar: false }.json())
     stale = radar(1, 0.5)
     for id in 0..3 {
       write_file(path_of(id), gains(5, 50) + stale + stale + stale)
     }
 
-    write_file("next.json", schema_json.replace(`"slot": 0`, `"slot": 3`))
+    write_file("next.json", GainsSchema { gains_slot: 3 }.json())
 
     expect run_command("store upgrade next.json")
       == CommandResult { stdout: "gains: stored generation 6\nradar: using defaults\n" }
@@ -1095,7 +1053,7 @@ test "an upgrade blanks a new group's slot and a freed one, and leaves the other
 
 test "a store with no copies yet can be upgraded" with scenarios {
   with_empty_store(() => {
-    write_file("next.json", next_schema())
+    write_file("next.json", next_schema.json())
     result = run_command("store upgrade next.json")
     expect result.exit_code == 0
       and result.stdout == "gains: using defaults\nradar: using defaults\n"
@@ -1110,8 +1068,8 @@ const upgrade_output: Str =
 
 fn is_upgraded() -> Bool {
   contents = scenarios.read_file("store/schema.json")
-  expect contents == schema_json or contents == next_schema()
-  contents == next_schema()
+  expect contents == usual_schema.json() or contents == next_schema.json()
+  contents == next_schema.json()
 }
 
 // Whether a.params, b.params and c.params all go with the schema that's in force.
@@ -1327,14 +1285,14 @@ fn cut_at_switch(is_after: Bool) {
 type Obscurity = radar_is_widened | unreadable(path: Text)
 
 fn while_obscured(obscurity: Obscurity, scene: fn()) {
-  had = scenarios.read_file("store/schema.json") else panic("it's never lost")
+  had = if is_upgraded() { next_schema } else { usual_schema }
   match obscurity {
-    :radar_is_widened => write_file("store/schema.json", had.replace(`"max": 10}`, `"max": 20}`))
+    :radar_is_widened => put_schema(GainsSchema { ..had, max_bias: 20 }.json())
     :unreadable(path) => main_host().edit_disk(fake => fake.denied = [path])
   }
 
   scene()
-  write_file("store/schema.json", had)
+  put_schema(had.json())
   main_host().edit_disk(fake => fake.denied = [])
 }
 
@@ -1400,8 +1358,8 @@ test "whatever obscures a cut upgrade, a boot is right or changes nothing, and t
 // The upgrade also adds radar, which was removed by hand and still has its blocks.
 fn with_radar_removed(scene: fn()) {
   with_store(() => {
-    write_file("store/schema.json", gains_only())
-    write_file("next.json", schema_json.replace(`: 0, "max": 100`, `: 0, "max": 40`))
+    put_schema(GainsSchema { has_radar: false }.json())
+    write_file("next.json", narrowed_schema.json())
     scene()
   })
 }
@@ -1458,11 +1416,11 @@ test "an earlier release's copy isn't taken for stale because the other two are 
 
 test "an earlier release's new values aren't put under an edit of the old schema" with scenarios {
   with_store(() => {
-    write_file("next.json", schema_json.replace(`: 0, "max": 100`, `: 0, "max": 40`))
+    write_file("next.json", narrowed_schema.json())
     cut_earlier_upgrade(moved: 0)
 
     // It was before the switch, and lost upgrading.to.
-    write_file("store/schema.json", schema_json)
+    put_schema(usual_schema.json())
     while_obscured(
       each(:radar_is_widened, :unreadable("store/upgrading.from")),
       () => expect_no_guess("boot"),
@@ -1475,7 +1433,7 @@ test "an earlier release's new values aren't put under an edit of the old schema
 test "a group that an earlier release's upgrade left alone doesn't keep it from being finished"
     with scenarios {
   with_store(() => {
-    write_file("next.json", schema_json.replace(`: 0, "max": 100`, `: 0, "max": 40`))
+    write_file("next.json", narrowed_schema.json())
     cut_earlier_upgrade(moved: each(0..3))
     path = each_file()
     if each(false, true) { remove_file(path) } else { write_file(path, "damaged") }
@@ -1578,9 +1536,9 @@ test "any upgrade does as the model says, and names the words that it lacks" (
   var order = List.filled_by(model.lines.size, i => i)
   if are_groups_reversed { order.reverse() }
   with_empty_store(() => {
-    write_file("store/schema.json", "\{\"groups\": [{model.old_groups.join(",")}]}")
+    put_schema(schema_json(model.old_groups))
     for command in model.sets { expect run_command(command).exit_code == 0 }
-    write_file("next.json", "\{\"groups\": [{order.map(i => model.new_groups[i]).join(",")}]}")
+    write_file("next.json", schema_json(order.map(i => model.new_groups[i])))
 
     start: List<Text> = ["store upgrade next.json"]
     if not model.needed.is_empty() {
@@ -1601,7 +1559,7 @@ test "any upgrade does as the model says, and names the words that it lacks" (
   })
 }
 
-// The owner's cases for loads, which have a schema of their own.
+// The first two groups of example/schema.json.
 fn descent_schema() -> Text {
   descent_json = group_json("descent", 0, [
     parameter_json("kp", "0.8", "0", "5"),
@@ -1612,12 +1570,12 @@ fn descent_schema() -> Text {
     parameter_json("bias_m", "0", "-10", "10"),
     parameter_json("scale", "1", "0.9", "1.1"),
   ])
-  "\{\"groups\": [{descent_json}, {radar_json}]}\n"
+  schema_json([descent_json, radar_json])
 }
 
 test "groups are loaded from saved and edited listings, and bad ones are refused" with scenarios {
   with_empty_store(() => {
-    write_file("store/schema.json", descent_schema())
+    put_schema(descent_schema())
     radar_lines = "radar.bias_m = -0.000000001\nradar.scale = 1.01\n"
     write_file(
       "tuesday.txt",
@@ -1678,7 +1636,7 @@ test "a listing that can't be used is refused before anything is repaired" with 
 // Saves a listing while descent is set and radar isn't, and then sets radar.
 fn with_tuesday(scene: fn()) {
   with_empty_store(() => {
-    write_file("store/schema.json", descent_schema())
+    put_schema(descent_schema())
     expect run_command("store set descent kp=1.25 ki=0.04 kd=0.3").exit_code == 0
     write_file("tuesday.txt", run_command("store boot").stdout)
     expect run_command("store set radar bias_m=0.4 scale=1.02").exit_code == 0
@@ -1785,7 +1743,7 @@ test "whatever fails during a load, it stores all of that group's values or none
 test "a load takes its turn with other commands" with scenarios {
   set_time_limit(120s)
   with_listing(() => {
-    write_file("next.json", next_schema())
+    write_file("next.json", next_schema.json())
     other =
       each("store check", "store set gains ki=7", "store load radar saved.txt", upgrade_command)
     check_concurrent(load_command, other, reads: ["store check"])
@@ -1802,7 +1760,7 @@ test "any values that boot printed can be loaded back, one group at a time" (
   )
   groups = [group_json("gains", 0, widest[..2]), group_json("radar", 1, widest[2..])]
   with_store(() => {
-    write_file("store/schema.json", "\{\"groups\": [{groups.join(",")}]}")
+    put_schema(schema_json(groups))
     expect run_command("store set gains kp={kp} ki={ki}").exit_code == 0
     expect run_command("store set radar bias={bias}").exit_code == 0
     saved = run_command("store boot").stdout
@@ -1815,13 +1773,6 @@ test "any values that boot printed can be loaded back, one group at a time" (
     expect run_command("store load radar saved.txt").exit_code == 0
     expect run_command("store boot") == CommandResult { stdout: saved }
   })
-}
-
-// A schema with lateral alone.
-fn lateral_only(max_kp: Int = 5, max_ki: Int = 1) -> Text {
-  kp = parameter_json("kp", "0.8", "0", "{max_kp}")
-  ki = parameter_json("ki", "0.05", "0", "{max_ki}")
-  "\{\"groups\": [{group_json("lateral", 0, [kp, ki])}]}\n"
 }
 
 fn lateral_block(generation: u64, kp: Value, ki: Value) -> Block {
@@ -1840,7 +1791,7 @@ const retuned_values: Str = "lateral.kp = 1.752\nlateral.ki = 0.101\n"
 // Starts with three good copies of `tuned_values`.
 fn with_tuned_store(scene: fn()) {
   with_empty_store(() => {
-    write_file("store/schema.json", lateral_only())
+    put_schema(LateralSchema {}.json())
     for name in ["a.params", "b.params", "c.params"] { put_lateral(name, tuned()) }
     scene()
   })
@@ -1902,13 +1853,13 @@ const new_is_in_force: Str = "params: an upgrade was interrupted, and the new sc
 
 test "an edit that hides which schema is in force stops a boot until it's undone" with scenarios {
   with_tuned_store(() => {
-    write_file("store/upgrading.from", lateral_only())
-    write_file("store/upgrading.new", lateral_only(max_kp: 3))
+    write_file("store/upgrading.from", LateralSchema {}.json())
+    write_file("store/upgrading.new", LateralSchema { max_kp: 3 }.json())
     for name in ["upgrading.a", "upgrading.b", "upgrading.c"] { put_lateral(name, retuned()) }
-    write_file("store/schema.json", lateral_only(max_ki: 2))
+    put_schema(LateralSchema { max_ki: 2 }.json())
     expect_no_guess("boot")
 
-    write_file("store/schema.json", lateral_only())
+    put_schema(LateralSchema {}.json())
     expect run_command("store boot")
       == CommandResult { stdout: tuned_values, stderr: old_is_in_force }
   })
@@ -1917,10 +1868,10 @@ test "an edit that hides which schema is in force stops a boot until it's undone
 test "a new copy that's lost before it's moved is blank, though the old one is still there"
     with scenarios {
   with_tuned_store(() => {
-    write_file("store/upgrading.done", lateral_only())
-    write_file("store/upgrading.new", lateral_only(max_kp: 3))
+    write_file("store/upgrading.done", LateralSchema {}.json())
+    write_file("store/upgrading.new", LateralSchema { max_kp: 3 }.json())
     for name in ["upgrading.a", "upgrading.c"] { put_lateral(name, retuned()) }
-    write_file("store/schema.json", lateral_only(max_kp: 3))
+    put_schema(LateralSchema { max_kp: 3 }.json())
     expect run_command("store check") == CommandResult {
       exit_code: 1,
       stdout: retuned_values,
@@ -1932,9 +1883,9 @@ test "a new copy that's lost before it's moved is blank, though the old one is s
 
 test "an earlier release's upgrade that had moved one copy is finished" with scenarios {
   with_tuned_store(() => {
-    write_file("store/upgrading.from", lateral_only())
+    write_file("store/upgrading.from", LateralSchema {}.json())
     for name in ["a.params", "upgrading.b", "upgrading.c"] { put_lateral(name, retuned()) }
-    write_file("store/schema.json", lateral_only(max_kp: 3))
+    put_schema(LateralSchema { max_kp: 3 }.json())
     expect run_command("store boot")
       == CommandResult { stdout: retuned_values, stderr: new_is_in_force }
   })
@@ -1944,11 +1895,11 @@ test "just after the switch, a damaged upgrading.new over twice the schema's siz
     with scenarios {
   with_next_schema(() => {
     cut_at_switch(is_after: true)
-    write_file("store/upgrading.new", "x".repeat(2 * next_schema().size + 1))
+    write_file("store/upgrading.new", "x".repeat(2 * next_schema.json().size + 1))
     expect_no_guess("boot")
 
     if each(false, true) {
-      write_file("store/upgrading.new", "x".repeat(2 * next_schema().size))
+      write_file("store/upgrading.new", "x".repeat(2 * next_schema.json().size))
     } else {
       remove_file("store/upgrading.new")
     }

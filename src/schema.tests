@@ -1,13 +1,11 @@
-const gain: Str = `{"name": "gain", "default": 0.5, "min": 0, "max": 1}`
+import ./sample_schemas { group_json, parameter_json, schema_json }
 
-fn group_json(name: Str = "g", slot: Int = 0, parameters: Str = gain) -> Text {
-  "\{\"name\": \"{name}\", \"slot\": {slot}, \"parameters\": [{parameters}]}"
-}
+const gain = parameter_json("gain", "0.5", "0", "1")
 
-fn parse_groups(groups: [Text]) -> List<Group> { parse("\{\"groups\": [{groups.join(",")}]}") }
+fn parse_groups(groups: [Text]) -> List<Group> { parse(schema_json(groups)) }
 
 test "a range includes both of its ends" {
-  group = parse_groups([group_json()])[0]
+  group = parse_groups([group_json("g", 0, [gain])])[0]
   expect group.defaults() == [0.5]
   expect group.allows([0]) and group.allows([1])
   expect not group.allows([-0.000000001]) and not group.allows([1.000000001])
@@ -15,22 +13,23 @@ test "a range includes both of its ends" {
 }
 
 test "names and slots can't be used twice" {
-  expect parse_groups([group_json(), group_json(slot: 1)]) fails Duplicate.group("g")
-  expect parse_groups([group_json(), group_json("h")]) fails Duplicate.slot(0)
-  expect parse_groups([group_json(parameters: "{gain},{gain}")]) fails Duplicate.parameter("g.gain")
-  expect parse_groups([group_json(), group_json("h", 1023)]) succeeds
+  first = group_json("g", 0, [gain])
+  expect parse_groups([first, group_json("g", 1, [gain])]) fails Duplicate.group("g")
+  expect parse_groups([first, group_json("h", 0, [gain])]) fails Duplicate.slot(0)
+  expect parse_groups([group_json("g", 0, [gain, gain])]) fails Duplicate.parameter("g.gain")
+  expect parse_groups([first, group_json("h", 1023, [gain])]) succeeds
 }
 
 test "a group that makes no sense is refused" {
   groups: List<Text> = [
-    group_json(""),
-    group_json("a.b"),
-    group_json(slot: -1),
-    group_json(slot: 1024),
-    group_json(parameters: ""),
-    group_json(parameters: gain.replace("0.5", "1.5")),
-    group_json(parameters: gain.replace("0.5", "0.0000000001")),
-    group_json(parameters: gain.replace("max", "maximum")),
+    group_json("", 0, [gain]),
+    group_json("a.b", 0, [gain]),
+    group_json("g", -1, [gain]),
+    group_json("g", 1024, [gain]),
+    group_json("g", 0, []),
+    group_json("g", 0, [parameter_json("gain", "1.5", "0", "1")]),
+    group_json("g", 0, [parameter_json("gain", "0.0000000001", "0", "1")]),
+    group_json("g", 0, [`{"name": "gain", "default": 0.5, "min": 0, "maximum": 1}`]),
   ]
   for group in groups { expect parse_groups([group]) fails json.Error { .. } }
 }
