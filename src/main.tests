@@ -40,7 +40,7 @@ pub fn store_files() -> Map<Text, List<u8>> {
 // ---- Running commands.
 
 // More than the changes that an update makes to the disk.
-pub const max_changes = 40
+pub const max_update_changes = 40
 
 // Runs a command while the disk fails some of its changes. Each entry lets that many through, and
 // then fails one.
@@ -51,6 +51,7 @@ pub fn run_failing(command: Str, failing_changes: List<Int>) -> CommandResult {
   result
 }
 
+// The command prints no output, changes neither a copy nor the schema, and ends its report so.
 pub fn expect_refusal(command: Str, exit_code: Int, ending: Str) {
   before = (files(), read_file_bytes("store/schema.json"))
   result = run_command(command)
@@ -102,7 +103,7 @@ pub fn is_fully_repaired() -> Bool { every_file_has(gains(5, 50), radar(1, 0.5))
 // Stores that can only just be recovered.
 pub type Damage = different_survivors | rebuilt_and_survivor | files_lost
 
-pub fn apply(damage: Damage) {
+pub fn put_damaged(damage: Damage) {
   match damage {
     :different_survivors => {
       put(0, gains(5, 50), hit(radar(1, 0.5), 0))
@@ -132,7 +133,7 @@ pub type Hold =
   | tied
   | rebuilt
 
-pub fn blocks_of(hold: Hold) -> [Block; 3] {
+pub fn held_blocks(hold: Hold) -> [Block; 3] {
   chosen = gains(5, 50)
   newer = gains(7, 102)
   match hold {
@@ -168,7 +169,7 @@ pub fn lateral_block(generation: u64, kp: Value, ki: Value) -> Block {
 pub fn put_lateral(name: Str, block: Block) { write_file("store/{name}", block[..48]) }
 
 // A file that ends straight after this generation's values. Only the second has kp above 3.
-pub fn lateral(generation: u64) -> List<u8> {
+pub fn lateral_file(generation: u64) -> List<u8> {
   block = match generation {
     1 => lateral_block(1, 1.48, 0.024)
     2 => lateral_block(2, 4.8, 0.056)

@@ -4,8 +4,8 @@ import server/scenarios {
 }
 import ../blocks { block_size }
 import ../main {
-  Damage, apply, files, gains, is_fully_repaired, path_of, put, put_lateral, radar, stored_values,
-  tuned, tuned_values, with_store, with_tuned_store,
+  Damage, files, gains, is_fully_repaired, path_of, put, put_damaged, put_lateral, radar,
+  stored_values, tuned, tuned_values, with_store, with_tuned_store,
 }
 import ../samples { hit }
 import ../schema { Value }
@@ -13,7 +13,7 @@ import ../voting { CopyId }
 
 test "boot repairs each group from its weakest copy up, and rebuilt groups last" with scenarios {
   with_store(() => {
-    apply(:rebuilt_and_survivor)
+    put_damaged(:rebuilt_and_survivor)
     expect run_command("store boot") == CommandResult {
       stdout: stored_values,
       stderr: """
@@ -83,7 +83,7 @@ test "a copy that's unreadable for a while isn't outvoted by a repair of the oth
 
 test "a boot that can't repair still prints the values, and exits with 4" with scenarios {
   with_store(() => {
-    apply(each(Damage.all))
+    put_damaged(each(Damage.all))
     before = files()
     main_host().edit_disk(fake => fake.free_bytes = 0)
     result = run_command("store boot")
@@ -96,7 +96,7 @@ test "a boot that can't repair still prints the values, and exits with 4" with s
 test "a repair loses nothing to a kill, a power cut or a failing disk" with scenarios {
   set_time_limit(120s)
   with_store(() => {
-    apply(each(Damage.all))
+    put_damaged(each(Damage.all))
     main_host().edit_disk(fake => fake.garbles_torn_writes = true)
     _ = simulate(() => run_command("store boot"))
     result = run_command("store boot")

@@ -2,7 +2,7 @@
 import server/scenarios { CommandResult, main_host, power_loss, run_command, write_file }
 import ../blocks { block_size }
 import ../main {
-  Hold, blocks_of, every_file_has, files, gains, lateral, path_of, put, put_schema, radar,
+  Hold, every_file_has, files, gains, held_blocks, lateral_file, path_of, put, put_schema, radar,
   stored_values, updated_values, with_empty_store, with_store,
 }
 import ../sample_schemas { GainsSchema, LateralSchema, usual_schema }
@@ -24,12 +24,12 @@ test "a range that's narrowed by mistake doesn't cost the latest values" with sc
 const hold_line: Str = "gains: not repaired, since generation 7 is newer but out of range\n"
 
 fn put_held(hold: Hold) {
-  for id, block in blocks_of(hold) { put(id, block, radar(1, 0.5)) }
+  for id, block in held_blocks(hold) { put(id, block, radar(1, 0.5)) }
 }
 
 test "every command reports a held group, and repairs only the others" with scenarios {
   with_store(() => {
-    for id, block in blocks_of(:with_corrupt) {
+    for id, block in held_blocks(:with_corrupt) {
       put(id, block, if id == 1 { blocks.blank() } else { radar(1, 0.5) })
     }
 
@@ -51,7 +51,7 @@ test "every command reports a held group, and repairs only the others" with scen
 
 test "a held group's blocks outlast a repair that replaces their files" with scenarios {
   with_store(() => {
-    held = blocks_of(each(Hold.all))
+    held = held_blocks(each(Hold.all))
     for id in 0..3 { put(id, held[id], hit(radar(1, 0.5), id)) }
     write_file("store/writing.json", "damaged")
     expect run_command(each("store boot", "store set radar bias=2")).stderr.contains(hold_line)
@@ -118,7 +118,7 @@ test "a held group is kept if a copy can't be read, or there's no generation lef
 test "set of one held group leaves another held" with scenarios {
   with_store(() => {
     radars = [radar(2, 11), radar(1, 0.5), blocks.blank()]
-    for id, block in blocks_of(:two_newer) { put(id, block, radars[id]) }
+    for id, block in held_blocks(:two_newer) { put(id, block, radars[id]) }
     expect run_command("store set gains kp=60 ki=-60").exit_code == 0
     for id, file in files() { expect file == gains(8, 60) + radars[id] }
   })
@@ -154,7 +154,7 @@ fn printed(kp: Str, ki: Str) -> Text {
 }
 
 test "held values outlast a set, a boot and a refusal, and return with their range" with scenarios {
-  with_lateral(lateral(2), lateral(2), lateral(1), radar_set => {
+  with_lateral(lateral_file(2), lateral_file(2), lateral_file(1), radar_set => {
     expect radar_set.exit_code == 0 and radar_set.stdout == "radar: stored generation 1\n"
     expect radar_set.stderr.contains("newer")
 
@@ -173,7 +173,7 @@ test "held values outlast a set, a boot and a refusal, and return with their ran
 }
 
 test "a held group can be set while its first copy is the only good one" with scenarios {
-  with_lateral(lateral(1), "damaged", lateral(2), _ => {
+  with_lateral(lateral_file(1), "damaged", lateral_file(2), _ => {
     result = run_command("store set lateral kp=2.5 ki=0.056")
     expect result.exit_code == 0 and result.stdout == "lateral: stored generation 3\n"
     expect run_command("store check") == CommandResult { stdout: printed("2.5", "0.056") }
@@ -181,16 +181,18 @@ test "a held group can be set while its first copy is the only good one" with sc
 }
 
 test "an out-of-range copy is repaired if it's outvoted" with scenarios {
-  with_lateral(lateral(2), lateral(1), lateral(1), radar_set => {
+  with_lateral(lateral_file(2), lateral_file(1), lateral_file(1), radar_set => {
     expect radar_set.stderr.contains("outvoted")
     expect run_command("store boot") == CommandResult { stdout: printed("1.48", "0.024") }
   })
 }
 
 test "out-of-range copies are repaired if they're older" with scenarios {
-  with_lateral(lateral(3), lateral(2), lateral(2), radar_set => {
+  with_lateral(lateral_file(3), lateral_file(2), lateral_file(2), radar_set => {
     expect radar_set.stderr.contains("repaired")
     expect run_command("store boot") == CommandResult { stdout: printed("1.5", "0.504") }
-    for file in files() { expect file is some(bytes) and bytes.starts_with(lateral(3)) }
+    for file in files() {
+      expect file is some(bytes) and bytes.starts_with(lateral_file(3))
+    }
   })
 }

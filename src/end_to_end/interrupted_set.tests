@@ -5,9 +5,9 @@ import server/scenarios {
 }
 import ../blocks { block_size }
 import ../main {
-  Damage, apply, every_file_has, files, gains, is_fully_repaired, max_changes, path_of, put,
-  put_lateral, put_schema, radar, retuned, run_failing, stored_values, tuned, tuned_values,
-  updated_values, with_empty_store, with_store, with_tuned_store,
+  Damage, every_file_has, files, gains, is_fully_repaired, max_update_changes, path_of, put,
+  put_damaged, put_lateral, put_schema, radar, retuned, run_failing, stored_values, tuned,
+  tuned_values, updated_values, with_empty_store, with_store, with_tuned_store,
 }
 import ../sample_schemas { GainsSchema, usual_schema }
 import ../samples { hit }
@@ -15,7 +15,7 @@ import ../samples { hit }
 test "whatever fails during an update, the values are the old ones or the new ones" with scenarios {
   set_time_limit(120s)
   with_store(() => {
-    if each(false, true) { apply(each(Damage.all)) }
+    if each(false, true) { put_damaged(each(Damage.all)) }
     main_host().edit_disk(fake => fake.garbles_torn_writes = true)
     update = simulate(() => run_command("store set gains kp=60 ki=-60"))
     booted = run_command("store boot")
@@ -113,7 +113,7 @@ test "an update isn't called kept because older values have its generation" with
   with_store(() => {
     // Renaming a parameter starts the generations again, so this update is also the first.
     put_schema(GainsSchema { bias_name: "offset" }.json())
-    for passing in 0..max_changes {
+    for passing in 0..max_update_changes {
       main_host().edit_disk(fake => fake.failing_changes = [passing])
       _ = run_command("store set radar offset=2")
       if read_file_bytes("store/writing.json") is not none { break }
@@ -131,7 +131,7 @@ test "an update isn't called kept because older values have its generation" with
 // Returns each different note that a failure during this command can leave.
 fn notes_left_by(command: Str) -> List<List<u8>> {
   var notes = List<List<u8>>()
-  for passing in 0..max_changes {
+  for passing in 0..max_update_changes {
     for id in 0..3 { put(id, gains(5, 50), radar(1, 0.5)) }
     _ = run_failing(command, [passing])
     note = read_file_bytes("store/writing.json") else continue

@@ -2,7 +2,7 @@
 import server/scenarios {
   CommandResult, check_all_or_nothing, main_host, power_loss, remove_file, run_command,
 }
-import ../main { apply, expect_refusal, files, run_failing, stored_values }
+import ../main { expect_refusal, files, put_damaged, run_failing, stored_values }
 import ../samples { max_command_changes }
 import ./upgrade_helpers {
   cut_upgrade, do_files_suit_schema, is_upgraded, upgrade_command, upgraded_values,
@@ -80,7 +80,7 @@ test "an upgrade is all or nothing, even if its recovery is cut off too" with sc
 test "whatever fails as an upgrade repairs, no value is lost" with scenarios {
   set_time_limit(120s)
   with_next_schema(() => {
-    apply(:rebuilt_and_survivor)
+    put_damaged(:rebuilt_and_survivor)
     _ = simulate(() => run_command(upgrade_command))
     booted = run_command("store boot")
     expect booted.exit_code == 0 and do_files_suit_schema()

@@ -2,8 +2,8 @@
 import server/scenarios { CommandResult, main_host, run_command, write_file }
 import ../blocks { Block, Record }
 import ../main {
-  apply, blocks_of, expect_refusal, files, gains, load_command, path_of, put, put_schema, radar,
-  stored_values, updated_values, with_empty_store, with_listing, with_store,
+  expect_refusal, files, gains, held_blocks, load_command, path_of, put, put_damaged, put_schema,
+  radar, stored_values, updated_values, with_empty_store, with_listing, with_store,
 }
 import ../sample_schemas { group_json, parameter_json, schema_json }
 import ../samples { hit }
@@ -70,7 +70,7 @@ test "groups are loaded from saved and edited listings, and bad ones are refused
 
 test "a listing that can't be used is refused before anything is repaired" with scenarios {
   with_store(() => {
-    apply(:rebuilt_and_survivor)
+    put_damaged(:rebuilt_and_survivor)
     write_file("saved.txt", "gains.kp = 60\nradar\n")
     expect_refusal("store load gains saved.txt", 1, "and under 9.2e9")
     write_file("saved.txt", "gains.kp = 1  # default\n")
@@ -149,7 +149,7 @@ test "a load does just what a set of its lines does" with scenarios {
       [gains(6, 70), gains(5, 50), hit(gains(5, 50), 0)],
       [blocks.blank(), blocks.blank(), blocks.blank()],
       [gains(u64.max_value(), 50), gains(u64.max_value(), 50), blocks.blank()],
-      blocks_of(:two_newer),
+      held_blocks(:two_newer),
     )
     group = each("gains", "thrust")
     words = each("ki=-60 kp=6e1", "ki=1e-9", "kp=1 kp=1", "kp=1 kd=1", "ki=1 kp=101")
@@ -170,7 +170,7 @@ test "a load exits with 4 if a copy can't be read, as set does" with scenarios {
 test "whatever fails during a load, it stores all of that group's values or none" with scenarios {
   set_time_limit(120s)
   with_listing(() => {
-    if each(false, true) { apply(:rebuilt_and_survivor) }
+    if each(false, true) { put_damaged(:rebuilt_and_survivor) }
     main_host().edit_disk(fake => fake.garbles_torn_writes = true)
     loaded = simulate(() => run_command(load_command))
     booted = run_command("store boot")

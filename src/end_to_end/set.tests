@@ -1,7 +1,7 @@
 // What `set` stores, refuses and reports.
 import server/scenarios { CommandResult, main_host, power_loss, run_command }
 import ../main {
-  every_file_has, files, gains, max_changes, path_of, put, radar, run_failing, stored_values,
+  every_file_has, files, gains, max_update_changes, path_of, put, radar, run_failing, stored_values,
   with_empty_store, with_store,
 }
 import ../samples { hit }
@@ -75,7 +75,7 @@ test "set reports each group that has its defaults, even if it then refuses" wit
 test "set exits with 4 if any file failed, and says whether it stored the values" with scenarios {
   with_store(() => {
     var has_stored_despite_failure = false, has_failed = false
-    for passing in 0..max_changes {
+    for passing in 0..max_update_changes {
       for id in 0..3 { put(id, gains(5, 50), radar(1, 0.5)) }
       result = run_failing("store set gains kp=60 ki=-60", [passing])
 

@@ -2,7 +2,7 @@
 import server/scenarios { CommandResult, main_host, run_command, write_file }
 import ../blocks { Record, block_size }
 import ../main {
-  Hold, blocks_of, expect_refusal, files, gains, lateral, path_of, put, put_schema, radar,
+  Hold, expect_refusal, files, gains, held_blocks, lateral_file, path_of, put, put_schema, radar,
   with_empty_store, with_store,
 }
 import ../sample_schemas {
@@ -54,7 +54,7 @@ fn with_versions(scene: fn()) {
     put_schema(Version.v1.json())
     for version in Version.all { write_file("{version}.json", version.json()) }
     for id in 0..3 {
-      var contents = if id == 1 { copy "damaged".bytes } else { lateral(2) }
+      var contents = if id == 1 { copy "damaged".bytes } else { lateral_file(2) }
       contents.grow_to(block_size, 0)
       write_file(path_of(id), concat([contents, blocks.encode(record)[..56]]))
     }
@@ -138,7 +138,7 @@ test "an upgrade is refused while a group is held" with scenarios {
   with_versions(() => {
     put_schema(LateralSchema { max_kp: 3, has_radar: true }.json())
     for id in 0..3 {
-      write_file(path_of(id), lateral(if id == 2 { 1 } else { 2 }))
+      write_file(path_of(id), lateral_file(if id == 2 { 1 } else { 2 }))
     }
 
     before = files()
@@ -201,7 +201,7 @@ test "a schema that can't be used, or a bad word, refuses an upgrade" with scena
 
 test "an upgrade names every group that has to be settled first" with scenarios {
   with_next_schema(() => {
-    for id, block in blocks_of(each(Hold.all)) { put(id, block, hit(radar(1, 0.5), 0)) }
+    for id, block in held_blocks(each(Hold.all)) { put(id, block, hit(radar(1, 0.5), 0)) }
     expect_refusal(upgrade_command, 1, """
       params: not upgraded: gains is held, so widen its range or set all of its parameters first
       params: not upgraded: radar uses its defaults though a copy isn't blank, so restore or set it first

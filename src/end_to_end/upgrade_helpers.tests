@@ -29,6 +29,7 @@ pub fn with_radar_removed(scene: fn()) {
 
 pub const values_with_new_radar: Str = "gains.kp = 40\ngains.ki = -50\nradar.bias = 0  # default\n"
 
+// Stops an upgrade as a kill would, once it has made this many changes to the disk.
 pub fn cut_upgrade(passing: Int) -> CommandResult {
   run_failing(upgrade_command, kill_after(passing))
 }
@@ -65,6 +66,7 @@ pub fn expect_told(is_new: Bool, command: Str) {
   expect result.stderr.contains("the old schema is in force") == (has_trace and not is_new)
 }
 
+// The command changes nothing, and says that it can't tell which schema is in force.
 pub fn expect_no_guess(command: Str) {
   before = store_files()
   result = run_command("store {command}")
