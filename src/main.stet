@@ -4,16 +4,17 @@ must only panic explicitly
 import cli
 import io
 import json
+import ./blocks { Record }
 import ./diagnosis { diagnose, fate }
 import ./disk { Store }
 import ./listing
 import ./medium { Medium, Write }
 import ./repair
 import ./report { Status }
-import ./schema { Group }
-import ./update { Refusal }
+import ./schema { Group, Value }
+import ./update
 import ./upgrade { Obstacle }
-import ./voting { Decision }
+import ./voting { CopyId, Decision }
 
 // Keeps three copies of every parameter, and votes among them.
 data Options {
@@ -166,14 +167,27 @@ fn repair_all(edit store: Store, decisions: [Decision]) {
   // last good copy of any other group, unless that one is held.
   for decision in decisions.sorted_by(each => each.choice is :stored(_, :rebuilt)) {
     repaired = with Medium = edit store { repair.repair(decision) }
-    if not repaired.is_empty() { io.print_error(report.repairs(decision.group, repaired)) }
+    print_repairs(decision.group, repaired)
   }
 
   store.finish_writing()
 }
 
-// What's left to print once the lock is released, so that a slow reader holds nobody up. A command
-// that writes has printed its report by then.
+fn print_repairs(group: Group, repaired: [CopyId]) {
+  if not repaired.is_empty() { io.print_error(report.repairs(group, repaired)) }
+}
+
+// Every command that writes does this first. Returns the decisions from before the repair.
+fn survey_and_repair(edit store: Store) -> List<Decision> {
+  surveyed = survey(edit store)
+  print_report(surveyed.report)
+  repair_all(edit store, surveyed.decisions)
+  surveyed.decisions
+}
+
+// What's left to print once the lock is released, so that a slow reader holds nobody up. `report`
+// has all of a check's report, and the reasons why an upgrade was refused, of which there may be
+// very many. Any other line of a report has been printed by then.
 data Outcome { report: List<Text> = [], output: Text = "", status: Status }
 
 // The output is the values of the groups that were surveyed, and any defaults give exit code 3.
@@ -224,10 +238,8 @@ fn boot(path: Path) -> Outcome {
   }
 
   var store = disk.open_to_edit(path)
-  surveyed = survey(edit store)
-  print_report(surveyed.report)
-  repair_all(edit store, surveyed.decisions)
-  outcome_of(store, surveyed.decisions, is_repaired: true)
+  decisions = survey_and_repair(edit store)
+  outcome_of(store, decisions, is_repaired: true)
 }
 
 fn set(edit store: Store, group_name: Str, words: [Text]) -> Outcome {
@@ -242,7 +254,7 @@ fn set(edit store: Store, group_name: Str, words: [Text]) -> Outcome {
       and result.status.exit_code == if store.problems.is_empty() { 1 } else { 4 })
 
   update_group(edit store, group_name, words) catch reason {
-    io.print_error("params: not updated: {reason}")
+    io.print_error(report.not_updated("{reason}"))
     Outcome { status: if store.problems.is_empty() { :refused } else { :disk_failed } }
   }
 }
@@ -278,35 +290,44 @@ fn update_group(edit store: Store, group_name: Str, words: [Text]) -> Outcome {
       }
   }
 
-  at = store.groups.find_where(each => each.name == group_name)
-    else fail Refusal.unknown_group(group_name)
+  at = update.find_group(store.groups, group_name)
   group = store.groups[at]
   changes = update.parse_changes(group, words)
-  surveyed = survey(edit store)
-  print_report(surveyed.report)
-  repair_all(edit store, surveyed.decisions)
+  decisions = survey_and_repair(edit store)
+  stored = store_changes(edit store, decisions[at], changes)
+  outcome_of_update(store, group, stored)
+}
 
-  // An update is only safe to cut off if it starts from copies that agree.
-  found = surveyed.decisions[at]
+// Returns the record that all three copies now have, or none if a write failed. `found` is what the
+// survey decided, before the repair.
+fn store_changes(edit store: Store, found: Decision, changes: [Value?]) -> Record? {
   held_by = found.held_by()
-  if held_by is some(generation) {
-    update.check_held(generation, changes)
-    repaired = with Medium = edit store { repair.lift_hold(found) }
-    if not repaired.is_empty() { io.print_error(report.repairs(group, repaired)) }
-  }
+  if held_by is some(generation) { lift_hold(edit store, found, generation, changes) }
 
   // The copies are read again, to see what the repair really left.
-  decision = voting.decide(group, store.read(group.slot))
+  decision = voting.decide(found.group, store.read(found.group.slot))
   store.print_unreported()
   stored = with Medium = edit store { update.apply(decision, changes, held_by) }
+  if stored is not none { store.finish_writing() }
+  stored
+}
+
+// An update is only safe to cut off if it starts from copies that agree. So a held group is
+// repaired after all, unless its update is going to be refused.
+fn lift_hold(edit store: Store, found: Decision, held_by: u64, changes: [Value?]) {
+  update.check_held(held_by, changes)
+  repaired = with Medium = edit store { repair.lift_hold(found) }
+  print_repairs(found.group, repaired)
+}
+
+fn outcome_of_update(store: Store, group: Group, stored: Record?) -> Outcome {
   record = stored else {
-    io.print_error("params: the update failed, and a later boot will either finish it or undo it")
+    io.print_error(report.failed_update)
     return Outcome { status: :disk_failed }
   }
 
-  store.finish_writing()
   Outcome {
-    output: "{group.name}: stored generation {record.generation}\n",
+    output: report.stored(group, record),
     status: if store.problems.is_empty() { :healthy } else { :disk_failed },
   }
 }
@@ -335,7 +356,7 @@ fn load(listing_path: Path, path: Path, group_name: Str) -> Outcome {
   // FILE is read before the lock is taken, since it may be a pipe from a boot of this same store.
   contents = disk.read_listing(listing_path)
   words = listing.words_for(group_name, contents) catch mistake {
-    io.print_error("params: not updated: {mistake}")
+    io.print_error(report.not_updated("{mistake}"))
     return Outcome { status: :refused }
   }
 
@@ -359,13 +380,11 @@ fn upgrade_to(new_path: Path, path: Path, words: [Text]) -> Outcome {
   contents = disk.read_schema(new_path)
   new_groups = schema.parse(contents) catch e {
     io.print_error("params: {new_path.display()}: {e}")
-    return Outcome { status: :bad_schema }
+    return Outcome { status: :unusable }
   }
 
   var store = disk.open_to_edit(path)
-  surveyed = survey(edit store)
-  print_report(surveyed.report)
-  repair_all(edit store, surveyed.decisions)
+  _ = survey_and_repair(edit store)
   carry_over(edit store, contents, new_groups, words)
 }
 
@@ -390,9 +409,9 @@ fn carry_over(edit store: Store, contents: [u8], new_groups: [Group], words: [Te
   claim store.problems.is_empty() or result.status.exit_code == 4
 
   decisions = read_again(edit store)
-  if not store.problems.is_empty() { return refuse([:file_failed]) }
+  if not store.problems.is_empty() { return refuse_upgrade([:file_failed]) }
 
-  plan = upgrade.plan(decisions, new_groups, words) catch e { return refuse(e.obstacles) }
+  plan = upgrade.plan(decisions, new_groups, words) catch e { return refuse_upgrade(e.obstacles) }
   in_force = store.switch_schema(contents, plan.slots(store.groups))
   output = if in_force is some(:new_schema) { report.upgraded(plan) } else { "" }
   if in_force is some(:new_schema) and store.problems.is_empty() {
@@ -414,10 +433,10 @@ fn read_again(edit store: Store) -> List<Decision> {
   decisions
 }
 
-fn refuse(obstacles: [Obstacle]) -> Outcome {
+fn refuse_upgrade(obstacles: [Obstacle]) -> Outcome {
   has_failed = obstacles.any(obstacle => obstacle is :file_failed | :not_repaired(_))
   Outcome {
-    report: obstacles.map(obstacle => "params: not upgraded: {obstacle.explain()}"),
+    report: obstacles.map(obstacle => report.not_upgraded(obstacle.explain())),
     status: if has_failed { :disk_failed } else { :refused },
   }
 }
@@ -461,18 +480,22 @@ fn main() -> u8 {
 
   options = cli.read<Options>("params") catch e { return cli.report(e) }
   outcome = run(options) catch e {
+    code = Status.unusable.exit_code
     return match e {
-      io.Error(reason) => io.report(2, "params: {reason}")
-      json.Error(reason) => io.report(2, "params: schema.json: {reason}")
-      schema.Duplicate(reason) => io.report(2, "params: schema.json: {reason}")
+      io.Error(reason) => io.report(code, "params: {reason}")
+      json.Error(reason) => io.report(code, "params: schema.json: {reason}")
+      schema.Duplicate(reason) => io.report(code, "params: schema.json: {reason}")
       disk.Undecided(undecided) => {
         print_report(undecided.report)
-        2
+        code
       }
     }
   }
 
   print_report(outcome.report)
-  io.write_stdout(outcome.output) catch e { return io.report(5, "params: output was lost: {e}") }
+  io.write_stdout(outcome.output) catch e {
+    return io.report(Status.output_lost.exit_code, "params: output was lost: {e}")
+  }
+
   outcome.status.exit_code
 }

@@ -1,5 +1,7 @@
-// What the program tells its user: the values, a line for each group that wasn't in perfect
-// health, and the exit code.
+// What a command tells its user: the values, a line for each group that wasn't in perfect health,
+// how an update or an upgrade ended, and the exit code. The reason for a refusal is worded beside
+// its type, and a problem with the files is worded where it's met.
+import ./blocks { Record }
 import ./diagnosis { Diagnosis, Fate }
 import ./disk { InForce }
 import ./schema { Group }
@@ -10,9 +12,10 @@ pub table Status | exit_code: u8 {
   healthy        | 0
   needs_repair   | 1
   refused        | 1
-  bad_schema     | 2
+  unusable       | 2  // There's no folder, schema, FILE or NEW that the command can go by.
   used_defaults  | 3
   disk_failed    | 4
+  output_lost    | 5
 }
 
 pub fn status(decisions: [Decision], has_disk_failed: Bool, is_repaired: Bool) -> Status {
@@ -147,6 +150,15 @@ pub fn repairs(group: Group, repaired: [CopyId]) -> Text {
   "{group.name}: repaired {repaired.map(id => voting.letter(id)).join(", then ")}"
 }
 
+pub fn stored(group: Group, record: Record) -> Text {
+  "{group.name}: stored generation {record.generation}\n"
+}
+
+pub fn not_updated(reason: Str) -> Text { "params: not updated: {reason}" }
+
+pub const failed_update: Str =
+  "params: the update failed, and a later boot will either finish it or undo it"
+
 spec fn line_that_drops(dropped: Dropped) -> [u8] {
   "dropped {dropped.group}.{dropped.parameter} = " + schema.value_text(dropped.value) + "\n"
 }
@@ -164,13 +176,15 @@ fn entry_line(entry: Entry) -> Text {
   match entry.contents {
     :defaults => "{name}: using defaults\n"
     :unchanged(_) => "{name}: unchanged\n"
-    :changed(record) => "{name}: stored generation {record.generation}\n"
+    :changed(record) => stored(entry.group, record)
   }
 }
 
 fn dropped_line(dropped: Dropped) -> Text {
   "dropped {dropped.group}.{dropped.parameter} = {schema.value_text(dropped.value)}\n"
 }
+
+pub fn not_upgraded(reason: Str) -> Text { "params: not upgraded: {reason}" }
 
 pub table failed_upgrade(in_force: InForce?) -> Str {
   some(:old_schema) => "params: the upgrade failed, and the old schema is in force"

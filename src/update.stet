@@ -33,6 +33,11 @@ Refusal is Shown {
   }
 }
 
+// Returns the named group's position.
+pub fn find_group(groups: [Group], name: Str) -> Int {
+  groups.find_where(group => group.name == name) else fail Refusal.unknown_group(name)
+}
+
 spec fn are_in_range(group: Group, changes: [Value?]) -> Bool {
   changes.size == group.parameters.size and every i, change in changes {
     if change is some(value) { group.parameters[i].min <= value <= group.parameters[i].max }
