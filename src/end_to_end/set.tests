@@ -1,9 +1,10 @@
 // What `set` stores, refuses and reports.
 import server/scenarios { CommandResult, main_host, power_loss, run_command }
 import ../main {
-  every_file_has, files, gains, max_update_changes, path_of, put, radar, run_failing, stored_values,
-  with_empty_store, with_store,
+  every_file_has, expect_refusal, files, gains, max_update_changes, path_of, put, put_schema, radar,
+  run_failing, stored_values, with_empty_store, with_store,
 }
+import ../sample_schemas { GainsSchema }
 import ../samples { hit }
 
 test "set fills a new store one group at a time" with scenarios {
@@ -34,6 +35,21 @@ test "a refused update changes nothing" with scenarios {
 
     expect run_command("store set gains").exit_code == 2
     expect files() == before
+  })
+}
+
+test "a refusal of set quotes what it was given, unless that's a short, plain word" with scenarios {
+  with_store(() => {
+    expect_refusal(
+      "store set gains kp=x",
+      1,
+      `"kp=x" isn't NAME=NUMBER, with at most 9 decimal places and under 9.2e9`,
+    )
+    expect_refusal("store set gains,radar kp=1", 1, `there's no group named "gains,radar"`)
+
+    long = "k".repeat(64)
+    put_schema(GainsSchema { ki_name: long }.json())
+    expect_refusal("store set gains {long}=101", 1, "the range of \"{long}\" is from -100 to 100")
   })
 }
 

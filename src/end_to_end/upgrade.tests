@@ -199,6 +199,17 @@ test "a schema that can't be used, or a bad word, refuses an upgrade" with scena
   })
 }
 
+test "a refusal of an upgrade only quotes a malformed word" with scenarios {
+  with_next_schema(() => {
+    expect_refusal(
+      "{upgrade_command} radar",
+      1,
+      `"radar" isn't NAME=@NAME, GROUP=drop or GROUP.NAME=NUMBER, with at most 9 decimal places and under 9.2e9`,
+    )
+    expect_refusal("{upgrade_command} a,b=drop", 1, "there's no a,b to rename or drop")
+  })
+}
+
 test "an upgrade names every group that has to be settled first" with scenarios {
   with_next_schema(() => {
     for id, block in held_blocks(each(Hold.all)) { put(id, block, hit(radar(1, 0.5), 0)) }
