@@ -1,21 +1,22 @@
 // Reads what `boot` or `check` printed, which may have been edited since.
 import ./schema { Value }
+import ./wording { number_limits, quote_if_odd }
 
-pub type Mistake =
+pub type Refusal =
   | malformed(line_number: Int)
   | cut_short(line_number: Int)
   | marked(line_number: Int)
   | no_lines(group: Text)
 
-Mistake is Shown {
-  fn text(self) -> LogLine {
+Refusal is Shown {
+  fn text(self) -> Text {
     match self {
-      :malformed(line_number) => "line {line_number} isn't GROUP.NAME = NUMBER, with at most 9 decimal places and under 9.2e9"
+      :malformed(line_number) => "line {line_number} isn't GROUP.NAME = NUMBER, {number_limits}"
       :cut_short(line_number) =>
         "line {line_number} has no line ending, so FILE may have been cut short"
       :marked(line_number) =>
         "line {line_number} is marked as a default, and removing the mark stores its value"
-      :no_lines(group) => "the listing has no line for {group}"
+      :no_lines(group) => "the listing has no line for {quote_if_odd(group)}"
     }
   }
 }
@@ -105,9 +106,9 @@ pub fn words_for(group: Str, contents: [u8]) -> List<Text> {
   claim every i, line in contents.lines() {
     if every earlier in contents.lines()[..i] { parse_line(earlier) is not :malformed } {
       if i + 1 == contents.lines().size and not contents.ends_with("\n") {
-        fails Mistake.cut_short(i + 1)
+        fails Refusal.cut_short(i + 1)
       } else {
-        parse_line(line) is not :malformed or fails Mistake.malformed(i + 1)
+        parse_line(line) is not :malformed or fails Refusal.malformed(i + 1)
       }
     }
   }
@@ -120,7 +121,7 @@ pub fn words_for(group: Str, contents: [u8]) -> List<Text> {
           not is_default_of(group, parse_line(earlier))
         })
         and every other in contents.lines() { parse_line(other) is not :malformed } {
-      fails Mistake.marked(i + 1)
+      fails Refusal.marked(i + 1)
     }
   }
 
@@ -138,18 +139,18 @@ pub fn words_for(group: Str, contents: [u8]) -> List<Text> {
       }
     }
 
-    if i + 1 == lines.size and not contents.ends_with("\n") { fail Mistake.cut_short(i + 1) }
+    if i + 1 == lines.size and not contents.ends_with("\n") { fail Refusal.cut_short(i + 1) }
     match parse_line(line) {
       :blank => {}
       :setting(owner, word, has_mark) => if owner == group {
         words.push(word)
         if has_mark and first_marked is none { first_marked = i + 1 }
       }
-      :malformed => fail Mistake.malformed(i + 1)
+      :malformed => fail Refusal.malformed(i + 1)
     }
   }
 
-  if first_marked is some(line_number) { fail Mistake.marked(line_number) }
-  if words.is_empty() { fail Mistake.no_lines(group) }
+  if first_marked is some(line_number) { fail Refusal.marked(line_number) }
+  if words.is_empty() { fail Refusal.no_lines(group) }
   words
 }

@@ -16,7 +16,7 @@ test "a repeated line is left for set to refuse" {
 
 test "a listing needs a line for the group" {
   contents = each("", "\n", " \t\r\n", "# gains.kp = 1\n", "gain.kp = 1\n", "radar.gains = 1\n")
-  expect words_for("gains", contents) fails Mistake.no_lines("gains")
+  expect words_for("gains", contents) fails Refusal.no_lines("gains")
 }
 
 test "the first malformed line is named, whichever group is loaded" {
@@ -53,28 +53,28 @@ test "the first malformed line is named, whichever group is loaded" {
     "gains: stored generation 1",
   )
   contents = "radar.bias = 1\r\n\n# a comment\n{line}\nalso malformed\n"
-  expect words_for(each("gains", "radar", "thrust"), contents) fails Mistake.malformed(4)
+  expect words_for(each("gains", "radar", "thrust"), contents) fails Refusal.malformed(4)
 }
 
 test "odd bytes are only allowed in a comment" {
   odd: List<u8> = each([0xe9], [0], ['\r'], [0xef, 0xbb, 0xbf])
   expect words_for("gains", concat(["gains.kp = 1 # ", odd, "\n"])) == ["kp=1"]
-  expect words_for("gains", concat(["gains.kp = 1", odd, "\r\n"])) fails Mistake.malformed(1)
-  expect words_for("gains", concat([odd, "gains.kp = 1\n"])) fails Mistake.malformed(1)
+  expect words_for("gains", concat(["gains.kp = 1", odd, "\r\n"])) fails Refusal.malformed(1)
+  expect words_for("gains", concat([odd, "gains.kp = 1\n"])) fails Refusal.malformed(1)
 }
 
 test "a last line with no ending is malformed, whatever it holds" {
   last = each("gains.ki = 2", "gains.ki = 2\r", "radar.bias = 1", "gains.k", "# note", " ", "\r")
-  expect words_for(each("gains", "thrust"), "gains.kp = 1\n{last}") fails Mistake.cut_short(2)
-  expect words_for("gains", "gains\n{last}") fails Mistake.malformed(1)
+  expect words_for(each("gains", "thrust"), "gains.kp = 1\n{last}") fails Refusal.cut_short(2)
+  expect words_for("gains", "gains\n{last}") fails Refusal.malformed(1)
 }
 
 test "the group's first marked line is named, unless any line is malformed" {
   mark = each("  # default", "#default", "\t#\t default \t")
   ending = each("\n", "\r\n")
   contents = "radar.bias = 1{mark}\ngains.ki = 1\ngains.kp = 99{mark}{ending}gains.kd = 1{mark}\n"
-  expect words_for("gains", contents) fails Mistake.marked(3)
-  expect words_for("gains", "{contents}radar\n") fails Mistake.malformed(5)
+  expect words_for("gains", contents) fails Refusal.marked(3)
+  expect words_for("gains", "{contents}radar\n") fails Refusal.malformed(5)
 }
 
 test "only a comment that's exactly default, on one of the group's lines, is a mark" {
@@ -137,11 +137,11 @@ test "however a listing is laid out, it gives just the group's values" (
   }
 
   if not has_last_ending and lines.last() is some(last) and not last.bytes().is_empty() {
-    expect words_for("gains", contents) fails Mistake.cut_short(lines.size)
+    expect words_for("gains", contents) fails Refusal.cut_short(lines.size)
   } else if marked.first() is some(line_number) {
-    expect words_for("gains", contents) fails Mistake.marked(line_number)
+    expect words_for("gains", contents) fails Refusal.marked(line_number)
   } else if expected.is_empty() {
-    expect words_for("gains", contents) fails Mistake.no_lines("gains")
+    expect words_for("gains", contents) fails Refusal.no_lines("gains")
   } else {
     expect words_for("gains", contents) == expected
   }

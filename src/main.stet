@@ -13,7 +13,7 @@ import ./repair
 import ./report { Status }
 import ./schema { Group, Value }
 import ./update
-import ./upgrade { Obstacle }
+import ./upgrade
 import ./voting { CopyId, Decision }
 
 // Keeps three copies of every parameter, and votes among them.
@@ -254,7 +254,7 @@ fn set(edit store: Store, group_name: Str, words: [Text]) -> Outcome {
       and result.status.exit_code == if store.problems.is_empty() { 1 } else { 4 })
 
   update_group(edit store, group_name, words) catch reason {
-    io.print_error(report.not_updated("{reason}"))
+    io.print_error(report.not_updated(reason))
     Outcome { status: if store.problems.is_empty() { :refused } else { :disk_failed } }
   }
 }
@@ -355,8 +355,8 @@ fn load(listing_path: Path, path: Path, group_name: Str) -> Outcome {
 
   // FILE is read before the lock is taken, since it may be a pipe from a boot of this same store.
   contents = disk.read_listing(listing_path)
-  words = listing.words_for(group_name, contents) catch mistake {
-    io.print_error(report.not_updated("{mistake}"))
+  words = listing.words_for(group_name, contents) catch reason {
+    io.print_error(report.not_updated(reason))
     return Outcome { status: :refused }
   }
 
@@ -411,7 +411,7 @@ fn carry_over(edit store: Store, contents: [u8], new_groups: [Group], words: [Te
   decisions = read_again(edit store)
   if not store.problems.is_empty() { return refuse_upgrade([:file_failed]) }
 
-  plan = upgrade.plan(decisions, new_groups, words) catch e { return refuse_upgrade(e.obstacles) }
+  plan = upgrade.plan(decisions, new_groups, words) catch e { return refuse_upgrade(e.reasons) }
   in_force = store.switch_schema(contents, plan.slots(store.groups))
   output = if in_force is some(:new_schema) { report.upgraded(plan) } else { "" }
   if in_force is some(:new_schema) and store.problems.is_empty() {
@@ -433,10 +433,10 @@ fn read_again(edit store: Store) -> List<Decision> {
   decisions
 }
 
-fn refuse_upgrade(obstacles: [Obstacle]) -> Outcome {
-  has_failed = obstacles.any(obstacle => obstacle is :file_failed | :not_repaired(_))
+fn refuse_upgrade(reasons: [upgrade.Refusal]) -> Outcome {
+  has_failed = reasons.any(reason => reason is :file_failed | :not_repaired(_))
   Outcome {
-    report: obstacles.map(obstacle => report.not_upgraded(obstacle.explain())),
+    report: reasons.map(reason => report.not_upgraded(reason)),
     status: if has_failed { :disk_failed } else { :refused },
   }
 }

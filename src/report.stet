@@ -154,7 +154,7 @@ pub fn stored(group: Group, record: Record) -> Text {
   "{group.name}: stored generation {record.generation}\n"
 }
 
-pub fn not_updated(reason: Str) -> Text { "params: not updated: {reason}" }
+pub fn not_updated<R: Shown>(reason: R) -> Text { "params: not updated: {reason}" }
 
 pub const failed_update: Str =
   "params: the update failed, and a later boot will either finish it or undo it"
@@ -184,7 +184,7 @@ fn dropped_line(dropped: Dropped) -> Text {
   "dropped {dropped.group}.{dropped.parameter} = {schema.value_text(dropped.value)}\n"
 }
 
-pub fn not_upgraded(reason: Str) -> Text { "params: not upgraded: {reason}" }
+pub fn not_upgraded<R: Shown>(reason: R) -> Text { "params: not upgraded: {reason}" }
 
 pub table failed_upgrade(in_force: InForce?) -> Str {
   some(:old_schema) => "params: the upgrade failed, and the old schema is in force"

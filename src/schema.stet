@@ -53,8 +53,8 @@ pub fn parse(contents: [u8]) -> List<Group> {
     if not names.add(group.name) { fail Duplicate.group(group.name) }
     if not slots.add(group.slot) { fail Duplicate.slot(group.slot) }
     for parameter in group.parameters {
-      full_name = "{group.name}.{parameter.name}"
-      if not names.add(full_name) { fail Duplicate.parameter(full_name) }
+      name = full_name(group.name, parameter.name)
+      if not names.add(name) { fail Duplicate.parameter(name) }
     }
   }
 
@@ -79,3 +79,5 @@ pub fn Group.defaults(self) -> List<Value> {
 }
 
 pub fn value_text(value: Value) -> Text { value.text().without_trailing_zeros() }
+
+pub fn full_name(group: Str, parameter: Str) -> Text { "{group}.{parameter}" }

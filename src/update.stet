@@ -3,6 +3,7 @@ import ./blocks { Record }
 import ./medium { Medium, Write }
 import ./schema { Group, Slot, Value }
 import ./voting { Decision }
+import ./wording { number_limits, quote_if_odd, range_of }
 
 pub type Refusal =
   | unknown_group(Text)
@@ -16,14 +17,13 @@ pub type Refusal =
   | no_generations_left
 
 Refusal is Shown {
-  fn text(self) -> LogLine {
+  fn text(self) -> Text {
     match self {
-      :unknown_group(name) => "there's no group named {name}"
-      :unknown_parameter(name) => "the group has no parameter named {name}"
-      :malformed(word) => "{word} isn't NAME=NUMBER, with at most 9 decimal places and under 9.2e9"
-      :repeated(name) => "the parameter {name} is given twice"
-      :out_of_range(name, min, max) =>
-        "the range of {name} is from {schema.value_text(min)} to {schema.value_text(max)}"
+      :unknown_group(name) => "there's no group named {quote_if_odd(name)}"
+      :unknown_parameter(name) => "the group has no parameter named {quote_if_odd(name)}"
+      :malformed(word) => "{quoted_line(word)} isn't NAME=NUMBER, {number_limits}"
+      :repeated(name) => "the parameter {quote_if_odd(name)} is given twice"
+      :out_of_range(name, min, max) => range_of(quote_if_odd(name), min, max)
       :needs_every_value => "the group has no stored values, so give every one of its parameters"
       :held =>
         "the group has newer values that are out of range, so give every one of its parameters"

@@ -3,39 +3,42 @@ import ./blocks { Block, Record }
 import ./disk { Slots }
 import ./schema { Group, Name, Value }
 import ./voting { Decision }
-import ./words { Mistake, Words, full_name }
+import ./words { Words }
 
-pub type Obstacle =
+pub type Refusal =
   | file_failed
   | not_repaired(group: Text)
   | held(group: Text)
   | lost(group: Text)
-  | bad_word(Mistake)
+  | bad_word(words.Refusal)
   | needs_drop(group: Text)
   | needs_value(parameter: Text)
   | no_longer_fits(parameter: Text, stored: Value)
   | value_not_needed(parameter: Text)
   | no_generations_left(group: Text)
 
-pub fn Obstacle.explain(self) -> Text {
-  match self {
-    :file_failed => "a file couldn't be read or written, so this run's old schema is in force"
-    :not_repaired(group) => "a copy of {group} couldn't be read or repaired"
-    :held(group) => "{group} is held, so widen its range or set all of its parameters first"
-    :lost(group) =>
-      "{group} uses its defaults though a copy isn't blank, so restore or set it first"
-    :bad_word(mistake) => mistake.explain()
-    :needs_drop(group) => "{group} has stored values and is gone, so rename it or give {group}=drop"
-    :needs_value(parameter) => "{parameter} is new, so give it a value or rename another to it"
-    :no_longer_fits(parameter, stored) => "{parameter} can't keep {schema.value_text(stored)}, which is out of range, so give it a value"
-    :value_not_needed(parameter) =>
-      "{parameter} can't be given a value, since it keeps its stored one or its group has none"
-    :no_generations_left(group) => "the generation of {group} can't go any higher"
+Refusal is Shown {
+  fn text(self) -> Text {
+    match self {
+      :file_failed => "a file couldn't be read or written, so this run's old schema is in force"
+      :not_repaired(group) => "a copy of {group} couldn't be read or repaired"
+      :held(group) => "{group} is held, so widen its range or set all of its parameters first"
+      :lost(group) =>
+        "{group} uses its defaults though a copy isn't blank, so restore or set it first"
+      :bad_word(reason) => "{reason}"
+      :needs_drop(group) =>
+        "{group} has stored values and is gone, so rename it or give {group}=drop"
+      :needs_value(parameter) => "{parameter} is new, so give it a value or rename another to it"
+      :no_longer_fits(parameter, stored) => "{parameter} can't keep {schema.value_text(stored)}, which is out of range, so give it a value"
+      :value_not_needed(parameter) =>
+        "{parameter} can't be given a value, since it keeps its stored one or its group has none"
+      :no_generations_left(group) => "the generation of {group} can't go any higher"
+    }
   }
 }
 
-// Has every obstacle that was found, so that they can all be dealt with at once.
-pub data Refusal { obstacles: List<Obstacle> } where not obstacles.is_empty()
+// Has every reason that was found, so that they can all be dealt with at once.
+pub data Refusals { reasons: List<Refusal> } where not reasons.is_empty()
 
 pub type Contents = defaults | unchanged(Record) | changed(Record)
 
@@ -59,7 +62,7 @@ spec fn is_heir(given: Words, group: Group, at: Int, old_group: Group, old_at: I
   group.parameters.get(at) is some(parameter)
     and old_group.parameters.get(old_at) is some(old_parameter)
     and (given.renames.get(group.name) else group.name) == old_group.name
-    and (given.renames.get(full_name(group.name, parameter.name)) else parameter.name)
+    and (given.renames.get(schema.full_name(group.name, parameter.name)) else parameter.name)
       == old_parameter.name
 }
 
@@ -98,7 +101,7 @@ spec fn is_own_value(
   stored: Record,
 ) -> Bool {
   group.parameters.get(at) is some(parameter)
-    and (given.values.get(full_name(group.name, parameter.name)) == value
+    and (given.values.get(schema.full_name(group.name, parameter.name)) == value
       or any old_at, had in stored.values {
         had == value and is_heir(given, group, at, old_group, old_at)
       })
@@ -163,11 +166,11 @@ pub fn plan(decisions: [Decision], new_groups: [Group], texts: [Text]) -> Plan {
     }
   }
 
-  obstacles = decisions.filter_map(decision => unsettled(decision))
-  if not obstacles.is_empty() { fail Refusal { obstacles } }
+  reasons = decisions.filter_map(decision => unsettled(decision))
+  if not reasons.is_empty() { fail Refusals { reasons } }
 
   given = words.parse(texts, decisions.map(decision => decision.group), new_groups) catch e {
-    fail Refusal { obstacles: [:bad_word(e)] }
+    fail Refusals { reasons: [:bad_word(e)] }
   }
 
   entries = entries_for(new_groups, decisions, given)
@@ -182,10 +185,10 @@ fn entries_for(new_groups: [Group], decisions: [Decision], given: Words) -> List
     every entry in result { is_sound(given, decisions, entry) }
   }
 
-  var entries = List<Entry>(), obstacles = List<Obstacle>()
+  var entries = List<Entry>(), reasons = List<Refusal>()
   for group in new_groups {
-    entry = entry_for(group, decisions, given) catch refusal {
-      obstacles.append(refusal.obstacles)
+    entry = entry_for(group, decisions, given) catch e {
+      reasons.append(e.reasons)
       continue
     }
 
@@ -196,16 +199,16 @@ fn entries_for(new_groups: [Group], decisions: [Decision], given: Words) -> List
   for decision in decisions {
     name = decision.group.name
     if decision.choice is :stored(_, _) and not old_names.has(name) and not given.drops.has(name) {
-      obstacles.push(:needs_drop(name))
+      reasons.push(:needs_drop(name))
     }
   }
 
-  if not obstacles.is_empty() { fail Refusal { obstacles } }
+  if not reasons.is_empty() { fail Refusals { reasons } }
   entries
 }
 
 // An upgrade rewrites a group's three blocks, so they mustn't hold anything but the values in use.
-fn unsettled(decision: Decision) -> Obstacle? {
+fn unsettled(decision: Decision) -> Refusal? {
   name = decision.group.name
   if decision.copies.has(:unreadable) { return :not_repaired(name) }
   match decision.choice {
@@ -226,13 +229,13 @@ fn entry_for(group: Group, decisions: [Decision], given: Words) -> Entry {
     return Entry { ..carry(decisions[at].group, record, group, given), source }
   }
 
-  var obstacles = List<Obstacle>()
+  var reasons = List<Refusal>()
   for parameter in group.parameters {
-    name = full_name(group.name, parameter.name)
-    if given.values.has(name) { obstacles.push(:value_not_needed(name)) }
+    name = schema.full_name(group.name, parameter.name)
+    if given.values.has(name) { reasons.push(:value_not_needed(name)) }
   }
 
-  if not obstacles.is_empty() { fail Refusal { obstacles } }
+  if not reasons.is_empty() { fail Refusals { reasons } }
   Entry { group, contents: :defaults }
 }
 
@@ -245,44 +248,44 @@ fn carry(old_group: Group, stored: Record, group: Group, given: Words) -> Entry 
     result.group == group and follows_from(given, result, old_group, stored)
   }
 
-  var values = List<Value>(), kept = List<Int>(), obstacles = List<Obstacle>()
+  var values = List<Value>(), kept = List<Int>(), reasons = List<Refusal>()
   for done, parameter in group.parameters {
-    invariant not obstacles.is_empty() or values.size == done
-    invariant not obstacles.is_empty() or every at, value in values {
+    invariant not reasons.is_empty() or values.size == done
+    invariant not reasons.is_empty() or every at, value in values {
       group.parameters[at].allows(value)
         and is_own_value(given, group, at, value, old_group, stored)
     }
 
-    invariant not obstacles.is_empty() or every old_at in kept {
+    invariant not reasons.is_empty() or every old_at in kept {
       stored.values.get(old_at) is some(value) and any at, had in values {
         had == value and is_heir(given, group, at, old_group, old_at)
       }
     }
 
-    name = full_name(group.name, parameter.name)
+    name = schema.full_name(group.name, parameter.name)
     old_name = given.old_parameter_name(group.name, parameter.name)
     source = old_group.parameters.find_where(each => each.name == old_name)
     if source is some(at) and parameter.allows(stored.values[at]) {
-      if given.values.has(name) { obstacles.push(:value_not_needed(name)) }
+      if given.values.has(name) { reasons.push(:value_not_needed(name)) }
       values.push(stored.values[at])
       kept.push(at)
     } else if given.values.get(name) is some(value) {
       values.push(value)
     } else if source is some(at) {
-      obstacles.push(:no_longer_fits(name, stored.values[at]))
+      reasons.push(:no_longer_fits(name, stored.values[at]))
     } else {
-      obstacles.push(:needs_value(name))
+      reasons.push(:needs_value(name))
     }
   }
 
-  if not obstacles.is_empty() { fail Refusal { obstacles } }
+  if not reasons.is_empty() { fail Refusals { reasons } }
   record = Record { layout: blocks.layout_of(group), generation: stored.generation, values }
   if has_same_place(old_group, group) and record.values == stored.values {
     return Entry { group, contents: :unchanged(record), kept }
   }
 
   generation = stored.generation.checked_add(1)
-    else fail Refusal { obstacles: [:no_generations_left(group.name)] }
+    else fail Refusals { reasons: [:no_generations_left(group.name)] }
   Entry { group, contents: :changed(Record { ..record, generation }), kept }
 }
 

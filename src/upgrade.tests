@@ -74,8 +74,8 @@ test "a group that was never set needs no words, but may be renamed or dropped" 
 }
 
 test "every missing word is named at once" {
-  expect plan_for([group_of("lateral", 0, "kd kp ki kf", max: 4)]) fails Refusal {
-    obstacles: [
+  expect plan_for([group_of("lateral", 0, "kd kp ki kf", max: 4)]) fails Refusals {
+    reasons: [
       :needs_value("lateral.kd"),
       :no_longer_fits("lateral.kp", 5),
       :needs_value("lateral.kf"),
@@ -88,7 +88,7 @@ test "a renamed value has to fit too" {
   expect plan_for(
     [group_of("lateral", 0, "gain ki", max: 4), radar()],
     "lateral.gain=@kp",
-  ) fails Refusal { obstacles: [:no_longer_fits("lateral.gain", 5)] }
+  ) fails Refusals { reasons: [:no_longer_fits("lateral.gain", 5)] }
 }
 
 test "a value is only allowed where it's needed" {
@@ -99,14 +99,14 @@ test "a value is only allowed where it's needed" {
     group_of("touchdown", 2, "cutoff sink"),
     group_of("landing", 3, "low"),
   ]
-  expect plan_for(groups, "{name}=5") fails Refusal { obstacles: [:value_not_needed(name)] }
+  expect plan_for(groups, "{name}=5") fails Refusals { reasons: [:value_not_needed(name)] }
 }
 
 test "only a group that changes needs a generation" {
   last = [healthy(lateral(), u64.max_value(), [5, 1])]
   expect plan(last, [lateral()], []) succeeds
-  expect plan(last, [group_of("lateral", 1, "kp ki")], []) fails Refusal {
-    obstacles: [:no_generations_left("lateral")],
+  expect plan(last, [group_of("lateral", 1, "kp ki")], []) fails Refusals {
+    reasons: [:no_generations_left("lateral")],
   }
 }
 
@@ -115,7 +115,7 @@ test "a group that isn't settled is named, even if it's to be dropped" {
   newer = blocks.encode(record_of(lateral(), 3, [11, 1]))
   foreign = blocks.encode(record_of(radar(), 1, [3, 4]))
   blank = blocks.blank()
-  cases: List<(voting.Readings, Obstacle)> = [
+  cases: List<(voting.Readings, Refusal)> = [
     ([newer, newer, good], :held("lateral")),
     ([newer, newer, newer], :lost("lateral")),
     ([blank, foreign, blank], :lost("lateral")),
@@ -123,9 +123,9 @@ test "a group that isn't settled is named, even if it's to be dropped" {
     ([good, good, blank], :not_repaired("lateral")),
     ([blank, blank, none], :not_repaired("lateral")),
   ]
-  for (readings, obstacle) in cases {
-    expect plan([voting.decide(lateral(), readings)], [], ["lateral=drop"]) fails Refusal {
-      obstacles: [obstacle],
+  for (readings, reason) in cases {
+    expect plan([voting.decide(lateral(), readings)], [], ["lateral=drop"]) fails Refusals {
+      reasons: [reason],
     }
   }
 }

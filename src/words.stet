@@ -1,5 +1,6 @@
 // The words of an upgrade, which say what was renamed, what's given up and which values are given.
 import ./schema { Group, Value }
+import ./wording { number_limits, range_of }
 
 // A parameter is named as in "radar.scale", with its group's new name.
 pub type Words {
@@ -8,7 +9,7 @@ pub type Words {
   pub readonly drops: Set<Text> = Set(),
 }
 
-pub type Mistake =
+pub type Refusal =
   | malformed(Text)
   | repeated(Text)
   | not_in_old(Text)
@@ -17,27 +18,26 @@ pub type Mistake =
   | not_gone(Text)
   | out_of_range(name: Text, min: Value, max: Value)
 
-pub fn Mistake.explain(self) -> Text {
-  match self {
-    :malformed(word) => "\"{word}\" isn't NAME=@NAME, GROUP=drop or GROUP.NAME=NUMBER, "
-      + "with at most 9 decimal places and under 9.2e9"
-    :repeated(name) => "there's more than one word for {name}"
-    :not_in_old(name) => "there's no {name} to rename or drop"
-    :not_in_new(name) => "there's no {name} in the schema that was given"
-    :not_new(name) => "{name} isn't new, so nothing can be renamed to it"
-    :not_gone(name) => "{name} isn't gone, so it can't be renamed or dropped"
-    :out_of_range(name, min, max) =>
-      "the range of {name} is from {schema.value_text(min)} to {schema.value_text(max)}"
+Refusal is Shown {
+  fn text(self) -> Text {
+    match self {
+      :malformed(word) =>
+        "\"{word}\" isn't NAME=@NAME, GROUP=drop or GROUP.NAME=NUMBER, {number_limits}"
+      :repeated(name) => "there's more than one word for {name}"
+      :not_in_old(name) => "there's no {name} to rename or drop"
+      :not_in_new(name) => "there's no {name} in the schema that was given"
+      :not_new(name) => "{name} isn't new, so nothing can be renamed to it"
+      :not_gone(name) => "{name} isn't gone, so it can't be renamed or dropped"
+      :out_of_range(name, min, max) => range_of(name, min, max)
+    }
   }
 }
-
-pub fn full_name(group: Str, parameter: Str) -> Text { "{group}.{parameter}" }
 
 // Returns the name that a group of the new schema has in the old one, if it's there at all.
 pub fn Words.old_group_name(self, group: Str) -> Text { @renames.get(group) else group }
 
 pub fn Words.old_parameter_name(self, group: Str, parameter: Str) -> Text {
-  @renames.get(full_name(group, parameter)) else parameter
+  @renames.get(schema.full_name(group, parameter)) else parameter
 }
 
 // Each rename and each value comes from a word with that name.
@@ -56,7 +56,7 @@ pub spec fn were_given(words: Words, texts: [Text]) -> Bool {
 
 pub spec fn are_in_range(words: Words, group: Group) -> Bool {
   every parameter in group.parameters {
-    if words.values.get(full_name(group.name, parameter.name)) is some(value) {
+    if words.values.get(schema.full_name(group.name, parameter.name)) is some(value) {
       parameter.min <= value <= parameter.max
     }
   }
@@ -80,16 +80,16 @@ fn split(texts: [Text]) -> Words {
 
   var words = Words {}, seen = Set<Text>()
   for text in texts {
-    (name, some(rest)) = text.cut('=') else fail Mistake.malformed(text)
-    if not seen.add(name) { fail Mistake.repeated(name) }
+    (name, some(rest)) = text.cut('=') else fail Refusal.malformed(text)
+    if not seen.add(name) { fail Refusal.repeated(name) }
     if rest.strip_prefix("@") is some(old_name) {
       // A dot would let a group be renamed from a parameter.
-      if old_name.has('.') { fail Mistake.malformed(text) }
+      if old_name.has('.') { fail Refusal.malformed(text) }
       words.renames[name] = old_name
     } else if name.has('.') {
-      words.values[name] = Value.read(rest) else fail Mistake.malformed(text)
+      words.values[name] = Value.read(rest) else fail Refusal.malformed(text)
     } else {
-      if rest != "drop" { fail Mistake.malformed(text) }
+      if rest != "drop" { fail Refusal.malformed(text) }
       words.drops.add(name)
     }
   }
@@ -102,7 +102,7 @@ fn names_in(groups: [Group]) -> Set<Text> {
   var names = Set<Text>()
   for group in groups {
     names.add(group.name)
-    for parameter in group.parameters { names.add(full_name(group.name, parameter.name)) }
+    for parameter in group.parameters { names.add(schema.full_name(group.name, parameter.name)) }
   }
 
   names
@@ -111,27 +111,27 @@ fn names_in(groups: [Group]) -> Set<Text> {
 // Spells a name with its group's old name.
 fn Words.in_old_group(self, name: Str) -> Text {
   (group, some(parameter)) = name.cut('.') else return name
-  full_name(@old_group_name(group), parameter)
+  schema.full_name(@old_group_name(group), parameter)
 }
 
 fn Words.check_names(self, old_names: Set<Text>, new_names: Set<Text>) {
   var gone = @drops.keys()
   for name, old_name in @renames {
-    if not new_names.has(name) { fail Mistake.not_in_new(name) }
-    if old_names.has(@in_old_group(name)) { fail Mistake.not_new(name) }
+    if not new_names.has(name) { fail Refusal.not_in_new(name) }
+    if old_names.has(@in_old_group(name)) { fail Refusal.not_new(name) }
     (group, parameter) = name.cut('.')
-    gone.push(if parameter is none { old_name } else { full_name(group, old_name) })
+    gone.push(if parameter is none { old_name } else { schema.full_name(group, old_name) })
   }
 
   var seen = Set<Text>()
   for name in gone {
-    if not old_names.has(@in_old_group(name)) { fail Mistake.not_in_old(name) }
-    if new_names.has(name) { fail Mistake.not_gone(name) }
-    if not seen.add(name) { fail Mistake.repeated(name) }
+    if not old_names.has(@in_old_group(name)) { fail Refusal.not_in_old(name) }
+    if new_names.has(name) { fail Refusal.not_gone(name) }
+    if not seen.add(name) { fail Refusal.repeated(name) }
   }
 
   for name, _ in @values {
-    if not new_names.has(name) { fail Mistake.not_in_new(name) }
+    if not new_names.has(name) { fail Refusal.not_in_new(name) }
   }
 }
 
@@ -140,9 +140,9 @@ fn Words.check_ranges(self, new_groups: [Group]) {
 
   for group in new_groups {
     for parameter in group.parameters {
-      name = full_name(group.name, parameter.name)
+      name = schema.full_name(group.name, parameter.name)
       if @values.get(name) is some(value) and not parameter.allows(value) {
-        fail Mistake.out_of_range(name, parameter.min, parameter.max)
+        fail Refusal.out_of_range(name, parameter.min, parameter.max)
       }
     }
   }

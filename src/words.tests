@@ -37,49 +37,49 @@ test "a malformed word is refused" {
     "landing=@radar.bias",
     "lateral.kd=@radar.bias",
   )
-  expect parse_line(word) fails Mistake.malformed(word)
+  expect parse_line(word) fails Refusal.malformed(word)
 }
 
-fn mistake_in(line: Str) -> Mistake? {
-  _ = parse_line(line) catch mistake { return mistake }
+fn refusal_of(line: Str) -> Refusal? {
+  _ = parse_line(line) catch reason { return reason }
   none
 }
 
 test "a rename goes from a name that's gone to one that's new" {
-  expect mistake_in("sonar=@radar") == :not_in_new("sonar")
-  expect mistake_in("lateral=@radar") == :not_new("lateral")
-  expect mistake_in("altimeter=@sonar") == :not_in_old("sonar")
-  expect mistake_in("altimeter=@lateral") == :not_gone("lateral")
-  expect mistake_in("lateral.kx=@ki") == :not_in_new("lateral.kx")
-  expect mistake_in("lateral.kp=@ki") == :not_new("lateral.kp")
-  expect mistake_in("lateral.kd=@bias") == :not_in_old("lateral.bias")
-  expect mistake_in("lateral.kd=@kp") == :not_gone("lateral.kp")
+  expect refusal_of("sonar=@radar") == :not_in_new("sonar")
+  expect refusal_of("lateral=@radar") == :not_new("lateral")
+  expect refusal_of("altimeter=@sonar") == :not_in_old("sonar")
+  expect refusal_of("altimeter=@lateral") == :not_gone("lateral")
+  expect refusal_of("lateral.kx=@ki") == :not_in_new("lateral.kx")
+  expect refusal_of("lateral.kp=@ki") == :not_new("lateral.kp")
+  expect refusal_of("lateral.kd=@bias") == :not_in_old("lateral.bias")
+  expect refusal_of("lateral.kd=@kp") == :not_gone("lateral.kp")
 }
 
 test "a parameter is renamed under its group's new name" {
-  expect mistake_in("altimeter.offset=@bias") == :not_in_old("altimeter.bias")
-  expect mistake_in("altimeter=@radar radar.offset=@bias") == :not_in_new("radar.offset")
-  expect mistake_in("altimeter=@radar altimeter.scale=@bias") == :not_new("altimeter.scale")
-  expect mistake_in("altimeter=@radar altimeter.offset=@scale") == :not_gone("altimeter.scale")
+  expect refusal_of("altimeter.offset=@bias") == :not_in_old("altimeter.bias")
+  expect refusal_of("altimeter=@radar radar.offset=@bias") == :not_in_new("radar.offset")
+  expect refusal_of("altimeter=@radar altimeter.scale=@bias") == :not_new("altimeter.scale")
+  expect refusal_of("altimeter=@radar altimeter.offset=@scale") == :not_gone("altimeter.scale")
 }
 
 test "only a group that's gone can be dropped" {
-  expect mistake_in("lateral=drop") == :not_gone("lateral")
-  expect mistake_in("landing=drop") == :not_in_old("landing")
+  expect refusal_of("lateral=drop") == :not_gone("lateral")
+  expect refusal_of("landing=drop") == :not_in_old("landing")
 }
 
 test "a value is checked against the new schema" {
-  expect mistake_in("lateral.kd=0 lateral.kf=10") is none
-  expect mistake_in("lateral.kd=10.000000001") == :out_of_range("lateral.kd", 0, 10)
-  expect mistake_in("lateral.ki=1") == :not_in_new("lateral.ki")
+  expect refusal_of("lateral.kd=0 lateral.kf=10") is none
+  expect refusal_of("lateral.kd=10.000000001") == :out_of_range("lateral.kd", 0, 10)
+  expect refusal_of("lateral.ki=1") == :not_in_new("lateral.ki")
 }
 
 test "no group or parameter has two words" {
-  expect mistake_in("radar=drop radar=drop") == :repeated("radar")
-  expect mistake_in("radar=drop altimeter=@radar") == :repeated("radar")
-  expect mistake_in("landing=@radar altimeter=@radar") == :repeated("radar")
-  expect mistake_in("altimeter=@lidar altimeter=@radar") == :repeated("altimeter")
-  expect mistake_in("lateral.kd=1 lateral.kd=1") == :repeated("lateral.kd")
-  expect mistake_in("lateral.kd=@ki lateral.kd=1") == :repeated("lateral.kd")
-  expect mistake_in("lateral.kd=@ki lateral.kf=@ki") == :repeated("lateral.ki")
+  expect refusal_of("radar=drop radar=drop") == :repeated("radar")
+  expect refusal_of("radar=drop altimeter=@radar") == :repeated("radar")
+  expect refusal_of("landing=@radar altimeter=@radar") == :repeated("radar")
+  expect refusal_of("altimeter=@lidar altimeter=@radar") == :repeated("altimeter")
+  expect refusal_of("lateral.kd=1 lateral.kd=1") == :repeated("lateral.kd")
+  expect refusal_of("lateral.kd=@ki lateral.kd=1") == :repeated("lateral.kd")
+  expect refusal_of("lateral.kd=@ki lateral.kf=@ki") == :repeated("lateral.ki")
 }

@@ -38,12 +38,12 @@ test "a refused update changes nothing" with scenarios {
   })
 }
 
-test "a refusal of set quotes what it was given, unless that's a short, plain word" with scenarios {
+test "a refusal of set quotes a malformed word, and a name that's odd or long" with scenarios {
   with_store(() => {
     expect_refusal(
-      "store set gains kp=x",
+      "store set gains kp",
       1,
-      `"kp=x" isn't NAME=NUMBER, with at most 9 decimal places and under 9.2e9`,
+      `"kp" isn't NAME=NUMBER, with at most 9 decimal places and under 9.2e9`,
     )
     expect_refusal("store set gains,radar kp=1", 1, `there's no group named "gains,radar"`)
 
