@@ -13,16 +13,16 @@ pub data Diagnosis {
   torn: CopyId? = none,  // Any other copy whose checksum fails is corrupt.
 }
 
-// `unfinished` is the write that an earlier run noted and may not have finished.
-pub fn diagnose(slot: Slot, copies: Copies, unfinished: Write?) -> Diagnosis {
+// `noted` is the write that an earlier run noted and may not have finished.
+pub fn diagnose(slot: Slot, copies: Copies, noted: Write?) -> Diagnosis {
   // A write can only tear one copy, and so never explains damage to another.
   claim if result.torn is some(id) { copies[id] is :damaged }
-  claim if unfinished is some(write) and write.slot == slot {
+  claim if noted is some(write) and write.slot == slot {
     result.torn == write.id or result.torn is none
   }
 
   // What a note says is never passed off as corruption.
-  claim if unfinished is some(write) and write.slot == slot {
+  claim if noted is some(write) and write.slot == slot {
     (copies[write.id] is not :damaged or result.torn == write.id)
       and if write.purpose is :update(generation) {
         result.interrupted_update == Update { generation, checksum: write.checksum }
@@ -30,13 +30,13 @@ pub fn diagnose(slot: Slot, copies: Copies, unfinished: Write?) -> Diagnosis {
   }
 
   // Without a note, only two good copies that are a generation apart show an interruption.
-  claim if not (unfinished is some(write) and write.slot == slot) and result != Diagnosis {} {
+  claim if not (noted is some(write) and write.slot == slot) and result != Diagnosis {} {
     copies is [:good(first), _, :good(last)]
       and first.generation == last.generation + 1
       and result.interrupted_update == Update { generation: first.generation }
   }
 
-  if unfinished is some(write) and write.slot == slot {
+  if noted is some(write) and write.slot == slot {
     return Diagnosis {
       interrupted_update: match write.purpose {
         :update(generation) => Update { generation, checksum: write.checksum }

@@ -1,4 +1,5 @@
-// The store's folder, which has schema.json and the three copies. Nothing here chooses a value.
+// The store's folder, which has schema.json, the three copies, the note of a write that's under way
+// and the upgrading.* files of an upgrade. Nothing here chooses a value.
 part switching, earlier
 
 import io
@@ -6,7 +7,7 @@ import json
 import ./blocks { Block, block_size }
 import ./medium { Medium, Write }
 import ./schema { Group, Slot }
-import ./voting { CopyId, Readings }
+import ./voting { CopyId, Readings, copy_ids }
 
 const schema_name: Str = "schema.json"
 
@@ -20,20 +21,21 @@ const max_copy_size = schema.slot_count * block_size
 
 pub type Store {
   folder: io.Folder,
-  lock: io.Lock,                // held until the Store is dropped
-  doubtful: List<CopyId> = [],  // files whose last write may read back without being on the disk
-  has_note: Bool = false,
-  unreported: List<Text> = [],   // lines about problems, which are still to be printed
-  blocked_by: io.Error? = none,  // why an upgrade couldn't be finished or undone
-  // an unfinished upgrade's new copies that were lost before they moved
-  lost_copies: List<CopyId> = [],
+  lock: io.Lock,  // held until the Store is dropped
   pub readonly groups: List<Group>,
-  pub readonly unfinished: Write? = none,    // what an earlier run's note said
+
+  has_note: Bool = false,
+  pub readonly noted_write: Write? = none,  // what an earlier run's note said
+  doubtful: List<CopyId> = [],  // files whose last write may read back without being on the disk
+
   pub readonly problems: Set<Text> = Set(),  // each way in which a file has failed in this run
-  pub readonly unfinished_upgrade: InForce? = none,
+  unreported: List<Text> = [],               // lines about problems, which are still to be printed
+
+  upgrade: UpgradeState = UpgradeState {},
 }
 
-pub fn read_listing(path: Path) -> List<u8> { io.read(path) }
+// Reads FILE or NEW, which may be a pipe. It's here since no other module may use files.
+pub fn read_input(path: Path) -> List<u8> { io.read(path) }
 
 // Waits until no other run is changing the store.
 pub fn open_to_read(path: Path) -> Store { open(io.Folder.open_to_read(path), is_shared: true) }
@@ -42,7 +44,7 @@ pub fn open_to_read(path: Path) -> Store { open(io.Folder.open_to_read(path), is
 pub fn open_to_edit(path: Path) -> Store {
   var store = open(io.Folder.open_to_edit(path), is_shared: false)
   store.print_unreported()
-  if store.unfinished_upgrade is some(in_force) { store.conclude_upgrade(in_force) }
+  if store.upgrade.in_force is some(in_force) { store.conclude_upgrade(in_force) }
   store
 }
 
@@ -64,8 +66,8 @@ fn Store.read_note(edit self) {
   }
 
   @has_note = true
-  @unfinished = json.try_decode<Write>(contents.utf8_lossy())
-  @doubtful = if @unfinished is some(write) { [write.id] } else { [0, 1, 2] }
+  @noted_write = json.try_decode<Write>(contents.utf8_lossy())
+  @doubtful = if @noted_write is some(write) { [write.id] } else { copy_ids }
 }
 
 fn file_name(id: CopyId) -> Text { "{voting.letter(id)}.params" }
@@ -267,7 +269,7 @@ fn Store.settle(edit self) {
     last Store.read_whole_blocks(_, id) returned had and name == file_name(id) and contents == had
   }
 
-  if @blocked_by is some(reason) { fail reason }
+  if @upgrade.blocked_by is some(reason) { fail reason }
   for id in @doubtful { @folder.save(file_name(id), @read_whole_blocks(id)) }
   @doubtful = []
 }

@@ -217,7 +217,7 @@ test "whichever file is lost, no block of the other schema is read or kept" {
   loses_power = each(false, true)
   for passing in 0..max_command_changes {
     Fs.failing_changes = kill_after(passing)
-    is_concluded = open_to_edit("store").unfinished_upgrade is none
+    is_concluded = not open_to_edit("store").has_unfinished_upgrade()
     Fs.failing_changes = []
     if loses_power { Disk.restart(passing % 3) }
     expect has_no_foreign_block(in_force) and count_copies(in_force) >= 2
@@ -273,5 +273,5 @@ test "a write that follows a cut isn't undone by what the switch left" {
 
   Disk.restart(each(0..3))
   var reopened = open_to_read("store")
-  expect reopened.unfinished_upgrade is none and reopened.read(1)[2] == stored(9, 90)
+  expect not reopened.has_unfinished_upgrade() and reopened.read(1)[2] == stored(9, 90)
 }

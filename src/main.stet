@@ -132,11 +132,11 @@ fn survey(edit store: Store) -> Survey {
   }
 
   claim every decision in result.decisions {
-    has_finding(result.report, decision, old store.unfinished)
+    has_finding(result.report, decision, old store.noted_write)
   }
 
   claim every decision in result.decisions {
-    has_fate(result.report, decision, old store.unfinished)
+    has_fate(result.report, decision, old store.noted_write)
   }
 
   claim every decision in result.decisions { has_hold(result.report, decision) }
@@ -145,7 +145,7 @@ fn survey(edit store: Store) -> Survey {
   for group in copy store.groups {
     decision = voting.decide(group, store.read(group.slot))
     lines.append(store.take_unreported())
-    diagnosis = diagnose(group.slot, decision.copies, store.unfinished)
+    diagnosis = diagnose(group.slot, decision.copies, store.noted_write)
     if diagnosis.interrupted_update is some(cut) {
       lines.push(report.interruption(group, cut.generation, fate(decision, cut)))
     }
@@ -223,7 +223,7 @@ fn check(path: Path) -> Outcome {
   var store = disk.open_to_read(path)
   surveyed = survey(edit store)
   var outcome = outcome_of(store, surveyed.decisions, is_repaired: false)
-  if outcome.status is :healthy and store.unfinished_upgrade is not none {
+  if outcome.status is :healthy and store.has_unfinished_upgrade() {
     outcome.status = :needs_repair
   }
 
@@ -337,7 +337,7 @@ fn load(listing_path: Path, path: Path, group_name: Str) -> Outcome {
   claim set.calls.size <= 1
   claim before set(_, name, given) {
     name == group_name
-      and last disk.read_listing(from) returned had
+      and last disk.read_input(from) returned had
       and from == listing_path
       and last listing.words_for(group, parsed) returned found
       and group == group_name
@@ -354,7 +354,7 @@ fn load(listing_path: Path, path: Path, group_name: Str) -> Outcome {
     or (listing.words_for failed _ and result.output == "" and result.status.exit_code == 1)
 
   // FILE is read before the lock is taken, since it may be a pipe from a boot of this same store.
-  contents = disk.read_listing(listing_path)
+  contents = disk.read_input(listing_path)
   words = listing.words_for(group_name, contents) catch reason {
     io.print_error(report.not_updated(reason))
     return Outcome { status: :refused }
@@ -372,12 +372,12 @@ fn upgrade_to(new_path: Path, path: Path, words: [Text]) -> Outcome {
   // The bytes that were read from NEW are the ones that were parsed, and are passed on as they are.
   claim before carry_over(_, contents, groups, given) {
     given == words
-      and (any disk.read_schema(_) returned had { had == contents })
+      and (any disk.read_input(_) returned had { had == contents })
       and any schema.parse(parsed) returned found { parsed == contents and found == groups }
   }
 
   // NEW is read before the lock is taken, since it may be a slow pipe.
-  contents = disk.read_schema(new_path)
+  contents = disk.read_input(new_path)
   new_groups = schema.parse(contents) catch e {
     io.print_error("params: {new_path.display()}: {e}")
     return Outcome { status: :unusable }

@@ -1,7 +1,7 @@
 // Brings a group's copies back into agreement, in an order that's safe to cut off at any point.
 import ./blocks { Record }
 import ./medium { Medium, Write }
-import ./voting { Condition, CopyId, Copies, Decision }
+import ./voting { Condition, CopyId, Copies, Decision, copy_ids }
 
 // How much would be lost by overwriting a copy.
 fn strength(condition: Condition) -> (Int, u64) {
@@ -31,12 +31,11 @@ fn weakest_first(copies: Copies) -> List<CopyId> {
     }
   }
 
-  ids: List<CopyId> = [0, 1, 2]
-  ids.sorted_by(id => strength(copies[id]))
+  copy_ids.sorted_by(id => strength(copies[id]))
 }
 
 // Some other copy has the chosen record on disk.
-spec fn is_held_elsewhere(copies: Copies, chosen: Record, id: CopyId) -> Bool {
+spec fn is_in_another_copy(copies: Copies, chosen: Record, id: CopyId) -> Bool {
   (any other in 0..3 { other != id and copies[other] == :good(chosen) })
     or any Medium.replace(other, _) returned :stored { other.id != id }
 }
@@ -179,7 +178,7 @@ fn spread(decision: Decision, chosen: Record) -> List<CopyId> {
   }
 
   // A write that could be torn is only made while another copy has the chosen record.
-  claim before Medium.overwrite(write, _) { is_held_elsewhere(decision.copies, chosen, write.id) }
+  claim before Medium.overwrite(write, _) { is_in_another_copy(decision.copies, chosen, write.id) }
 
   // No copy is written after a stronger one.
   claim before Medium.overwrite(write, _) { only_weaker_were_written(decision.copies, write.id) }

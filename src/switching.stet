@@ -17,8 +17,6 @@ const new_name: Str = "upgrading.new"
 const from_name: Str = "upgrading.from"
 const done_name: Str = "upgrading.done"
 
-const copy_ids: [CopyId; 3] = [0, 1, 2]
-
 fn staged_name(id: CopyId) -> Text { "upgrading.{voting.letter(id)}" }
 
 pub table InForce | clause: Str {
@@ -29,7 +27,14 @@ pub table InForce | clause: Str {
 // The block that each slot is to have in all three files, or none if it's to stay as it is.
 pub type Slots = List<Block?> where it.size == schema.slot_count
 
-pub fn read_schema(path: Path) -> List<u8> { io.read(path) }
+// What a run knows of an upgrade that hasn't been finished or undone yet.
+data UpgradeState {
+  in_force: InForce? = none,       // none if no such upgrade is known
+  lost_copies: List<CopyId> = [],  // its new copies that were lost before they moved
+  blocked_by: io.Error? = none,    // why it couldn't be finished or undone
+}
+
+pub fn Store.has_unfinished_upgrade(self) -> Bool { @upgrade.in_force is not none }
 
 // Returns the schema that's in force afterwards, or none if a failure has left that unknown.
 pub fn Store.switch_schema(edit self, new_schema: [u8], slots: Slots) -> InForce? {
@@ -162,11 +167,11 @@ fn Store.find_upgrade(edit self, current: [u8]) {
     ],
   }
 
-  @unfinished_upgrade = in_force
+  @upgrade.in_force = in_force
   @unreported.push("params: an upgrade was interrupted, and {in_force.clause}")
   if in_force is :new_schema {
-    @lost_copies = traces.lost_copies()
-    if @find_earlier_stale_copy(traces) is some(id) { @lost_copies.push_unique(id) }
+    @upgrade.lost_copies = traces.lost_copies()
+    if @find_earlier_stale_copy(traces) is some(id) { @upgrade.lost_copies.push_unique(id) }
   }
 }
 
@@ -279,22 +284,22 @@ fn Traces.lost_copies(self) -> List<CopyId> {
 // Returns the name of the file that has this copy of the values in force, or would if it weren't
 // lost.
 fn Store.current_name(self, id: CopyId) -> Text {
-  is_staged = @unfinished_upgrade is some(:new_schema)
-    and (@lost_copies.has(id) or @folder.exists(staged_name(id)))
+  is_staged = @upgrade.in_force is some(:new_schema)
+    and (@upgrade.lost_copies.has(id) or @folder.exists(staged_name(id)))
   if is_staged { staged_name(id) } else { file_name(id) }
 }
 
 // Leaves only the files of the schema that's in force.
 fn Store.conclude_upgrade(edit self, in_force: InForce) {
-  @unfinished_upgrade = in_force
+  @upgrade.in_force = in_force
   {
     match in_force {
       :old_schema => @undo_upgrade()
       :new_schema => @finish_upgrade()
     }
 
-    @unfinished_upgrade = none
-    @lost_copies = []
+    @upgrade.in_force = none
+    @upgrade.lost_copies = []
   } catch e {
     @block_writes(e)
   }
@@ -315,7 +320,7 @@ fn Store.finish_upgrade(self) {
 
   // Once the traces change, they may no longer show that a new copy was lost. So the old file that
   // could pass for it goes before they do.
-  for id in @lost_copies { @folder.remove(file_name(id)) }
+  for id in @upgrade.lost_copies { @folder.remove(file_name(id)) }
 
   // Step 4.
   if @folder.exists(from_name) { @folder.rename(from_name, done_name) }
@@ -336,5 +341,5 @@ fn Store.finish_upgrade(self) {
 // Until an upgrade is concluded, a write could go to a file that's about to be replaced.
 fn Store.block_writes(edit self, take reason: io.Error) {
   @report_problem(reason.unquoted())
-  @blocked_by = reason
+  @upgrade.blocked_by = reason
 }

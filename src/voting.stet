@@ -5,6 +5,8 @@ import ./schema { Group, Value }
 // The copies are numbered in the order that an update writes them.
 pub type CopyId = Int where 0 <= it < 3
 
+pub const copy_ids: [CopyId; 3] = [0, 1, 2]
+
 pub fn letter(id: CopyId) -> Str { ["a", "b", "c"][id] }
 
 // What each file has in a group's slot, or none if that couldn't be read.
