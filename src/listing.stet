@@ -88,14 +88,15 @@ pub fn words_for(group: Str, contents: [u8]) -> List<Text> {
     result == contents.lines().filter_map(line => word_in(parse_line(line), group))
   }
 
-  // No word comes from a line that lacks its ending, or that's marked as a default.
-  claim if succeeds { contents.ends_with("\n") }
+  // No word comes from a line that's marked as a default.
   claim if succeeds {
     every line in contents.lines() {
       word_in(parse_line(line), group) is none or not is_marked(line)
     }
   }
 
+  // It's accepted just if every line has its ending and its form, and the group has lines, none of
+  // them marked.
   claim succeeds
     == (contents.ends_with("\n")
       and (every line in contents.lines() { parse_line(line) is not :malformed })
