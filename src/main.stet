@@ -301,6 +301,8 @@ fn update_group(edit store: Store, group_name: Str, words: [Text]) -> Outcome {
 // Returns the record that all three copies now have, or none if a write failed. `found` is what the
 // survey decided, before the repair.
 fn store_changes(edit store: Store, found: Decision, changes: [Value?]) -> Record? {
+  require changes.size == found.group.parameters.size
+
   held_by = found.held_by()
   if held_by is some(generation) { lift_hold(edit store, found, generation, changes) }
 
