@@ -1,7 +1,7 @@
 // Works out what a new schema's groups will hold, from the stored values and the upgrade's words.
 import ./blocks { Block, Record }
 import ./disk { Slots }
-import ./schema { Group, Name, Value }
+import ./schema { Group, Name, Value, full_name }
 import ./voting { Decision }
 import ./words { Words }
 
@@ -62,7 +62,7 @@ spec fn is_heir(given: Words, group: Group, at: Int, old_group: Group, old_at: I
   group.parameters.get(at) is some(parameter)
     and old_group.parameters.get(old_at) is some(old_parameter)
     and (given.renames.get(group.name) else group.name) == old_group.name
-    and (given.renames.get(schema.full_name(group.name, parameter.name)) else parameter.name)
+    and (given.renames.get(full_name(group.name, parameter.name)) else parameter.name)
       == old_parameter.name
 }
 
@@ -101,7 +101,7 @@ spec fn is_own_value(
   stored: Record,
 ) -> Bool {
   group.parameters.get(at) is some(parameter)
-    and (given.values.get(schema.full_name(group.name, parameter.name)) == value
+    and (given.values.get(full_name(group.name, parameter.name)) == value
       or any old_at, had in stored.values {
         had == value and is_heir(given, group, at, old_group, old_at)
       })
@@ -231,7 +231,7 @@ fn entry_for(group: Group, decisions: [Decision], given: Words) -> Entry {
 
   var reasons = List<Refusal>()
   for parameter in group.parameters {
-    name = schema.full_name(group.name, parameter.name)
+    name = full_name(group.name, parameter.name)
     if given.values.has(name) { reasons.push(:value_not_needed(name)) }
   }
 
@@ -262,7 +262,7 @@ fn carry(old_group: Group, stored: Record, group: Group, given: Words) -> Entry 
       }
     }
 
-    name = schema.full_name(group.name, parameter.name)
+    name = full_name(group.name, parameter.name)
     old_name = given.old_parameter_name(group.name, parameter.name)
     source = old_group.parameters.find_where(each => each.name == old_name)
     if source is some(at) and parameter.allows(stored.values[at]) {

@@ -1,5 +1,5 @@
 // The words of an upgrade, which say what was renamed, what's given up and which values are given.
-import ./schema { Group, Value }
+import ./schema { Group, Value, full_name }
 import ./wording { number_limits, range_of }
 
 // A parameter is named as in "radar.scale", with its group's new name.
@@ -37,7 +37,7 @@ Refusal is Shown {
 pub fn Words.old_group_name(self, group: Str) -> Text { @renames.get(group) else group }
 
 pub fn Words.old_parameter_name(self, group: Str, parameter: Str) -> Text {
-  @renames.get(schema.full_name(group, parameter)) else parameter
+  @renames.get(full_name(group, parameter)) else parameter
 }
 
 // Each rename and each value comes from a word with that name.
@@ -56,7 +56,7 @@ pub spec fn were_given(words: Words, texts: [Text]) -> Bool {
 
 pub spec fn are_in_range(words: Words, group: Group) -> Bool {
   every parameter in group.parameters {
-    if words.values.get(schema.full_name(group.name, parameter.name)) is some(value) {
+    if words.values.get(full_name(group.name, parameter.name)) is some(value) {
       parameter.min <= value <= parameter.max
     }
   }
@@ -102,7 +102,7 @@ fn names_in(groups: [Group]) -> Set<Text> {
   var names = Set<Text>()
   for group in groups {
     names.add(group.name)
-    for parameter in group.parameters { names.add(schema.full_name(group.name, parameter.name)) }
+    for parameter in group.parameters { names.add(full_name(group.name, parameter.name)) }
   }
 
   names
@@ -111,7 +111,7 @@ fn names_in(groups: [Group]) -> Set<Text> {
 // Spells a name with its group's old name.
 fn Words.in_old_group(self, name: Str) -> Text {
   (group, some(parameter)) = name.cut('.') else return name
-  schema.full_name(@old_group_name(group), parameter)
+  full_name(@old_group_name(group), parameter)
 }
 
 fn Words.check_names(self, old_names: Set<Text>, new_names: Set<Text>) {
@@ -120,7 +120,7 @@ fn Words.check_names(self, old_names: Set<Text>, new_names: Set<Text>) {
     if not new_names.has(name) { fail Refusal.not_in_new(name) }
     if old_names.has(@in_old_group(name)) { fail Refusal.not_new(name) }
     (group, parameter) = name.cut('.')
-    gone.push(if parameter is none { old_name } else { schema.full_name(group, old_name) })
+    gone.push(if parameter is none { old_name } else { full_name(group, old_name) })
   }
 
   var seen = Set<Text>()
@@ -140,7 +140,7 @@ fn Words.check_ranges(self, new_groups: [Group]) {
 
   for group in new_groups {
     for parameter in group.parameters {
-      name = schema.full_name(group.name, parameter.name)
+      name = full_name(group.name, parameter.name)
       if @values.get(name) is some(value) and not parameter.allows(value) {
         fail Refusal.out_of_range(name, parameter.min, parameter.max)
       }
