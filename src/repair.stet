@@ -31,7 +31,9 @@ fn weakest_first(copies: Copies) -> List<CopyId> {
     }
   }
 
-  copy_ids.sorted_by(id => strength(copies[id]))
+  // The proof of `spread` is quicker if this is a List.
+  ids: List<CopyId> = copy_ids[..]
+  ids.sorted_by(id => strength(copies[id]))
 }
 
 // Some other copy has the chosen record on disk.
