@@ -153,3 +153,25 @@ test "just after the switch, a damaged upgrading.new over twice the schema's siz
       == CommandResult { stdout: upgraded_values, stderr: new_is_in_force }
   })
 }
+
+test "no command guesses if upgrading.a is the only new copy, and nothing shows a later step"
+    with scenarios {
+  with_tuned_store(() => {
+    put_lateral("upgrading.a", retuned())
+    put_schema(LateralSchema { max_kp: 3 }.json())
+
+    // With upgrading.from, it may be an earlier release's folder.
+    if each(false, true) { write_file("store/upgrading.from", LateralSchema {}.json()) }
+    expect_no_guess("boot")
+  })
+}
+
+test "no command guesses if upgrading.new is damaged, until upgrading.from can be read"
+    with scenarios {
+  with_next_schema(() => {
+    cut_at_switch(is_after: true)
+    write_file("store/upgrading.new", "damaged")
+    while_obscured(:unreadable("store/upgrading.from"), () => expect_no_guess("boot"))
+    expect_told(is_new: true, "boot")
+  })
+}
